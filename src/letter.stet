@@ -1,0 +1,96 @@
+// A letter as anyone can see it: words, in sentences. It holds no private meanings.
+import unicode
+import ./subjects { Subject }
+
+pub type Kind =
+  | subject(Subject)
+  | improper  // never fit for a letter, such as "kiss"
+  | ordinary
+
+pub data Word {
+  gap: Text,  // the spaces and punctuation that come before it
+  written: Text,
+  key: Text,  // in lower case, for looking it up
+  kind: Kind,
+}
+
+pub data Sentence { words: List<Word> }
+pub data Letter { sentences: List<Sentence>, ending: Text }
+
+pub const sweetheart_key = "evelyn"
+
+const improper_words = word_set("""
+  love loves loved loving lover lovers beloved darling darlings sweetheart sweethearts
+  kiss kisses kissed kissing embrace embraces embraced embracing caress caresses
+  adore adores adored passion passions desire desires longing longings tryst trysts
+  marry marries married marriage marriages wedding weddings elope elopes eloped
+  """)
+
+pub fn word_set(words: Str) -> Set<Text> { Set.of(words.words().map(word => "{word}")) }
+
+fn Word.new(gap: Str, written: Str) -> Word {
+  key = unicode.lower(written)
+  kind: Kind = if subjects.named(key) is some(subject) {
+    :subject(subject)
+  } else if improper_words.has(key) {
+    :improper
+  } else {
+    :ordinary
+  }
+
+  Word { gap, written, key, kind }
+}
+
+// Leaves only what shows on a page, so that no invisible character can disguise a word, and no
+// control character reaches the terminal.
+fn legible(typed: Str) -> Text {
+  var page = ""
+  for c in typed.chars {
+    if c.is_space() {
+      page.push(' ')
+    } else if not c.is_unsafe_to_print() and not unicode.is_default_ignorable(c) {
+      page.push_char(c)
+    }
+  }
+
+  unicode.nfkc(page)
+}
+
+// The comma in "Dear Evelyn," ends a sentence too, so that the greeting colors nothing after it.
+fn ends_sentence(word: Word, gap: Str) -> Bool {
+  gap.bytes.any(c => c is '.' | '!' | '?' | ';') or (word.key == sweetheart_key and gap.has(','))
+}
+
+// A word is a run of letters, so "turnip's" and "turnip-like" both have a turnip in them.
+pub fn parse(typed: Str) -> Letter {
+  page = legible(typed)
+  var sentences = List<Sentence>(), words = List<Word>(), rest = page.trim()
+  loop {
+    (gap, from_word) = unicode.split_prefix_where(rest, c => not unicode.is_letter(c))
+    (written, after) = unicode.split_prefix_where(from_word, unicode.is_letter)
+    if words.last() is some(last) and (written.is_empty() or ends_sentence(last, gap)) {
+      sentences.push(Sentence { words: replace(edit words, []) })
+    }
+
+    if written.is_empty() { return Letter { sentences, ending: gap } }
+    words.push(Word(gap, written))
+    rest = after
+  }
+}
+
+pub fn Letter.text(self) -> Text {
+  var text = ""
+  for sentence in @sentences {
+    for word in sentence.words { text.add("{word.gap}{word.written}") }
+  }
+
+  text + @ending
+}
+
+pub fn Word.subject(self) -> Subject? {
+  if @kind is :subject(subject) { subject } else { none }
+}
+
+// Lists every mention, in order.
+pub fn Sentence.subjects(self) -> List<Subject> { @words.filter_map(word => word.subject()) }
+pub fn Letter.subjects(self) -> List<Subject> { @sentences.flat_map(each => each.subjects()) }

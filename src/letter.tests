@@ -1,0 +1,29 @@
+fn sentence_sizes(typed: Str) -> List<Int> { parse(typed).sentences.map(each => each.words.size) }
+
+test "a subject is found however it's dressed" {
+  typed = each(
+    "TURNIPS",
+    "the turnip's top",
+    "the turnips’ tops",
+    "turnip-like",
+    "(Turnip!)",
+    "2turnips",
+    "tur\u{200b}nip",
+    "tur\u{ad}nip",
+    "ｔｕｒｎｉｐ",
+  )
+  expect parse(typed).subjects() == [:turnip]
+}
+
+expect parse("Hence the geese, then a hen.").subjects() == [:goose, :hen]
+expect parse("Kisses").sentences[0].words[0].kind == :improper
+
+expect sentence_sizes("One. Two, two! Three three three?! Four; five") == [1, 2, 3, 1, 1]
+expect sentence_sizes("Dear Evelyn, the hens are well.") == [2, 4]
+expect sentence_sizes(each("", " ", "... 42")).is_empty()
+
+expect parse(" a\tb\u{1b}[2J\u{202e} ").text() == "a b[2J"
+
+test "a letter reads as it was written" (typed: Text) {
+  expect parse(typed).text() == legible(typed).trim()
+}

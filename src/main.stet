@@ -1,0 +1,23 @@
+// Nothing Left to Mention: a game of love letters, played a line at a time.
+import cli
+import io
+import ./letter
+import ./subjects { Topic }
+
+// Exchange love letters under a chaperone's eye. Each line that you type is one letter.
+data Options {}
+
+Options is cli.Cli
+
+fn main() -> u8 {
+  _ = cli.read<Options>("nothing-left-to-mention") catch e { return cli.report(e) }
+  for topic in Topic.all {
+    Console.print("{topic.title}: {topic.subjects().map(subject => subject.name).join(", ")}")
+  }
+
+  io.each_stdin_line(line => {
+    Console.print("That mentions {letter.parse(line.utf8_lossy()).subjects()}.")
+  })
+
+  0
+}

@@ -1,0 +1,60 @@
+// The respectable subjects, which are all that the sweethearts may write about.
+
+pub table Topic | title: Str {
+  vegetables    | "Vegetables"
+  weather       | "The weather"
+  mending       | "The mending"
+  tea           | "The tea table"
+  parish        | "The parish"
+  poultry       | "Poultry"
+}
+
+// A case's name is its singular.
+pub table Subject | plural: Str  | topic: Topic {
+  turnip          | "turnips"    | :vegetables
+  parsnip         | "parsnips"   | :vegetables
+  cabbage         | "cabbages"   | :vegetables
+  potato          | "potatoes"   | :vegetables
+  umbrella        | "umbrellas"  | :weather
+  puddle          | "puddles"    | :weather
+  cloud           | "clouds"     | :weather
+  barometer       | "barometers" | :weather
+  galosh          | "galoshes"   | :mending
+  scarf           | "scarves"    | :mending
+  button          | "buttons"    | :mending
+  mitten          | "mittens"    | :mending
+  kettle          | "kettles"    | :tea
+  spoon           | "spoons"     | :tea
+  muffin          | "muffins"    | :tea
+  loaf            | "loaves"     | :tea
+  hymn            | "hymns"      | :parish
+  sermon          | "sermons"    | :parish
+  hassock         | "hassocks"   | :parish
+  curate          | "curates"    | :parish
+  goose           | "geese"      | :poultry
+  hen             | "hens"       | :poultry
+  egg             | "eggs"       | :poultry
+  feather         | "feathers"   | :poultry
+}
+
+// Takes a word in lower case. A careless plural, such as "gooses", doesn't slip past.
+pub fn named(word: Str) -> Subject? {
+  for subject in Subject.all {
+    if word == subject.plural or word.strip_prefix(subject.name) is some("" | "s") {
+      return subject
+    }
+  }
+
+  none
+}
+
+pub fn Topic.subjects(self) -> List<Subject> {
+  Subject.all.filter(subject => subject.topic == self)
+}
+
+test "a subject is known by its singular and its plurals" {
+  subject = each(Subject.all)
+  expect named(each(subject.name, subject.plural, "{subject.name}s")) == subject
+}
+
+expect named(each("", "s", "then", "hence", "eggshell", "accurate")) is none

@@ -1,0 +1,6 @@
+#!/bin/sh
+# Plays the built program, $PROGRAM.
+set -eu
+
+echo 'Two geese.' | "$PROGRAM" > out
+grep -q goose out
