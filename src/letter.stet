@@ -5,6 +5,7 @@ import ./subjects { Subject }
 pub type Kind =
   | subject(Subject)
   | improper  // never fit for a letter, such as "kiss"
+  | blot      // inked out
   | ordinary
 
 pub data Word {
@@ -94,3 +95,10 @@ pub fn Word.subject(self) -> Subject? {
 // Lists every mention, in order.
 pub fn Sentence.subjects(self) -> List<Subject> { @words.filter_map(word => word.subject()) }
 pub fn Letter.subjects(self) -> List<Subject> { @sentences.flat_map(each => each.subjects()) }
+
+// Nothing is left of the word but its length.
+pub fn Word.blotted(self) -> Word {
+  Word { gap: @gap, written: "█".repeat(@written.char_count()), key: "", kind: :blot }
+}
+
+pub fn Sentence.has_blot(self) -> Bool { @words.any(word => word.kind is :blot) }

@@ -1,6 +1,7 @@
 // Nothing Left to Mention: a game of love letters, played a line at a time.
 import cli
 import io
+import ./chaperone { Chaperone }
 import ./letter
 import ./subjects { Topic }
 
@@ -15,8 +16,11 @@ fn main() -> u8 {
     Console.print("{topic.title}: {topic.subjects().map(subject => subject.name).join(", ")}")
   }
 
+  var aunt = Chaperone()
   io.each_stdin_line(line => {
-    Console.print("That mentions {letter.parse(line.utf8_lossy()).subjects()}.")
+    struck = aunt.strike(letter.parse(line.utf8_lossy()))
+    Console.print(struck.text())
+    for subject in aunt.judge(struck).bans { Console.print("Banned: {subject.name}") }
   })
 
   0

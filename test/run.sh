@@ -3,4 +3,4 @@
 set -eu
 
 echo 'Two geese.' | "$PROGRAM" > out
-grep -q goose out
+grep -q 'Two geese' out

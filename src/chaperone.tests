@@ -1,0 +1,49 @@
+import ./letter { parse }
+
+fn Chaperone.peruse(edit self, typed: Str) -> Findings { @judge(@strike(parse(typed))) }
+
+// A chaperone who has banned these subjects, and suspects no others.
+fn banning(banned: [Subject]) -> Chaperone {
+  var aunt = Chaperone()
+  for subject in banned { aunt.suspicion[Int(subject)] = to_ban }
+  aunt
+}
+
+fn cost(typed: Str, subject: Subject) -> Int {
+  var aunt = Chaperone()
+  _ = aunt.peruse(typed)
+  aunt.suspicion_of(subject)
+}
+
+expect Chaperone().suspicion.size == Subject.all.size
+
+test "a banned word is struck, with its plural, and no other subject is" {
+  banned = each(Subject.all)
+  subject = each(Subject.all)
+  written = each(subject.name, subject.plural).upper_ascii()
+  shown = if subject == banned { "█".repeat(written.size) } else { written }
+  expect banning([banned]).strike(parse("A {written}'s worth.")).text() == "A {shown}'s worth."
+}
+
+expect banning([:hen]).strike(parse("Then the hens, hence.")).text() == "Then the ████, hence."
+expect Chaperone().strike(parse("I love geese.")).text() == "I ████ geese."
+
+test "a word that's repeated costs more than its mentions" {
+  expect cost("A turnip.", :turnip) == 1
+  expect cost("A turnip. More turnips.", :turnip) == 3
+
+  var aunt = Chaperone()
+  expect not aunt.peruse("A turnip.").charges[0].is_repeated
+  expect aunt.peruse("A turnip.").charges[0].is_repeated
+  _ = aunt.peruse("A hen.")
+  expect not aunt.peruse("A turnip.").charges[0].is_repeated
+}
+
+test "a word that's used too often is banned, once" {
+  var aunt = Chaperone()
+  for _ in 0..6 { expect aunt.peruse("A turnip.").bans.is_empty() }
+  expect aunt.standing(:turnip) == :suspect
+  expect aunt.peruse("A turnip.").bans.size == 1
+  expect aunt.has_banned(:turnip)
+  expect aunt.peruse("A turnip.") == Findings { charges: [], bans: [] }
+}
