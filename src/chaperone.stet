@@ -1,4 +1,5 @@
 // Aunt Honoria. She's given letters and nothing else, so she can't know what they mean.
+import ./company { Oddity }
 import ./letter { Letter, Sentence, Word }
 import ./subjects { Subject }
 
@@ -16,8 +17,8 @@ pub type Chaperone {
   last_mentioned: List<Subject> = [],
 }
 
-// What she held against one subject in one letter, beyond its being mentioned.
-pub data Charge { subject: Subject, points: Int, is_repeated: Bool }
+// What she held against one subject in one letter.
+pub data Charge { subject: Subject, points: Int, is_repeated: Bool, oddities: List<Oddity> }
 
 pub data Findings { charges: List<Charge>, bans: List<Subject> }
 
@@ -63,11 +64,14 @@ fn Chaperone.charge(self, letter: Letter, subject: Subject) -> Charge? {
   if mentions == 0 { return none }
 
   repeats = mentions - 1 + (if @last_mentioned.has(subject) { 1 } else { 0 })
-  Charge {
-    subject,
-    points: mentions * per_mention + repeats * per_repeat,
-    is_repeated: repeats > 0,
+  var points = mentions * per_mention + repeats * per_repeat, oddities = List<Oddity>()
+  for sentence in letter.sentences {
+    if not sentence.subjects().has(subject) { continue }
+    points += company.oddness(sentence, subject)
+    oddities.append(company.oddities(sentence, subject))
   }
+
+  Charge { subject, points, is_repeated: repeats > 0, oddities }
 }
 
 // Takes a letter that she has already struck.

@@ -47,3 +47,25 @@ test "a word that's used too often is banned, once" {
   expect aunt.has_banned(:turnip)
   expect aunt.peruse("A turnip.") == Findings { charges: [], bans: [] }
 }
+
+test "odd company costs more, but only in the same sentence" {
+  expect cost("A turnip and a parsnip.", :turnip) == 1
+  expect cost("A turnip and a curate.", :turnip) == 2
+  expect cost("I put a turnip to my lips.", :turnip) == 3
+  expect cost("You are like a turnip.", :turnip) == 3
+  expect cost("I kissed a turnip.", :turnip) == 4
+  expect cost("My heart is like a turnip.", :turnip) == 5
+  expect cost("Dear Evelyn, I have a turnip. My heart is full.", :turnip) == 1
+}
+
+test "housekeeping halves the oddness" {
+  expect cost("My heart is like a boiled turnip.", :turnip) == 3
+  expect cost("I boiled a turnip for the curate.", :turnip) == 2
+  expect cost("I boiled a turnip.", :turnip) == 1
+}
+
+test "a banned word's blot is odd company for the next" {
+  var aunt = banning([:hen])
+  expect aunt.peruse("The hen laid an egg.").charges
+    == [Charge { subject: :egg, points: 4, is_repeated: false, oddities: [:blot] }]
+}

@@ -1,0 +1,58 @@
+// What the chaperone thinks odd to find in the same sentence as a respectable subject.
+import ./comparison { is_comparison }
+import ./letter { Sentence, word_set }
+import ./subjects { Subject }
+
+pub type Oddity =
+  | blot
+  | warmth(Text)
+  | comparison
+  | stray(Subject)  // a subject from another topic
+
+const warm_words = word_set("""
+  heart hearts soul bosom breast devotion devoted cherish cherished fond fondly
+  lips lip mouth cheek cheeks arms waist hug hugs hugged clasp clasped squeeze squeezed
+  ache aches ached aching yearn yearns yearning pine pining sigh sighs sighed miss missed
+  dream dreams dreamed dreamt lonely sleepless midnight moonlight moonlit secret secretly alone
+  altar aisle vow vows bride groom veil forever husband wife
+  dear dearest sweet sweetest precious pet angel eyes smile beautiful lovely handsome
+  tender tenderly tremble trembles trembling blush blushes pillow bed
+  """)
+
+// Housekeeping gives a subject an honest reason to be mentioned.
+const sensible_words = word_set("""
+  boil boils boiled boiling stew stewed peel peeled bake baked roast roasted soup supper breakfast
+  mend mends mended mending darn darned knit knitted wash washed polish polished dust dusted scrub
+  scrubbed market grocer price prices penny pence shilling shillings buy bought order ordered
+  rain rains rained raining damp frost forecast church vicar sunday choir feed fed coop pantry
+  """)
+
+pub fn Oddity.points(self) -> Int {
+  match self {
+    :blot => 3
+    :warmth(_) | :comparison => 2
+    :stray(_) => 1
+  }
+}
+
+// Lists each kind at most once, the gravest first.
+pub fn oddities(sentence: Sentence, subject: Subject) -> List<Oddity> {
+  var found = List<Oddity>()
+  if sentence.has_blot() { found.push(:blot) }
+  if sentence.words.first_where(word => warm_words.has(word.key)) is some(warm) {
+    found.push(:warmth(warm.key))
+  }
+
+  if is_comparison(sentence) { found.push(:comparison) }
+  if sentence.subjects().first_where(other => other.topic != subject.topic) is some(other) {
+    found.push(:stray(other))
+  }
+
+  found
+}
+
+// A sensible word in the sentence halves the oddness, but never quite excuses it.
+pub fn oddness(sentence: Sentence, subject: Subject) -> Int {
+  points = oddities(sentence, subject).sum(oddity => oddity.points())
+  if sentence.words.any(word => sensible_words.has(word.key)) { points.ceil_div(2) } else { points }
+}

@@ -1,0 +1,64 @@
+// Spots a comparison by its grammar, which the chaperone and the sweetheart can both see.
+import ./letter { Sentence, word_set }
+
+const likening_words = word_set("""
+  than resemble resembles resembled remind reminds reminded compare compares compared liken likens
+  """)
+
+const being_words = word_set("am are art is was were be m re s")  // The last three follow a '.
+const articles = word_set("a an my our your the")
+const likers = word_set("i we they would should d")
+
+// Tells "you are like a turnip" from "I like turnips" and "would you like a turnip".
+fn is_verb_like(sentence: Sentence, at: Int) -> Bool {
+  if key_at(sentence, at - 1) != "you" { return likers.has(key_at(sentence, at - 1)) }
+  key_at(sentence, at - 2) is "do" | "would" or key_at(sentence, at + 1) is not "a" | "an"
+}
+
+// This is empty beyond either end of the sentence.
+fn key_at(sentence: Sentence, at: Int) -> Str {
+  if 0 <= at < sentence.words.size { sentence.words[at].key } else { "" }
+}
+
+pub fn is_comparison(sentence: Sentence) -> Bool {
+  if sentence.words.count(word => word.key == "as") >= 2 { return true }
+  for at, word in sentence.words {
+    if likening_words.has(word.key) { return true }
+    if word.key == "like" and not is_verb_like(sentence, at) { return true }
+
+    // "Round as a turnip" is a simile, and "you are my turnip" is a metaphor.
+    is_link = word.key == "as" or being_words.has(word.key)
+    is_link_to_noun = is_link and articles.has(key_at(sentence, at + 1))
+    if is_link_to_noun and key_at(sentence, at - 1) is not "there" | "here" { return true }
+  }
+
+  false
+}
+
+test "similes and metaphors are comparisons" {
+  typed = each(
+    "You are like a turnip",
+    "Like a turnip, you improve",
+    "I think of you like a turnip",
+    "You're my turnip",
+    "My heart is an umbrella",
+    "You are as good as muffins",
+    "Round as a loaf",
+    "Geese remind me of you",
+    "Shall I compare thee to a hassock",
+    "You are fairer than cabbages",
+  )
+  expect is_comparison(letter.parse(typed).sentences[0])
+}
+
+test "plain talk isn't" {
+  typed = each(
+    "I like turnips",
+    "Would you like a turnip",
+    "I hope you like turnips",
+    "The hens are well",
+    "I send eggs, as you asked",
+    "There is a hole in my mitten",
+  )
+  expect not is_comparison(letter.parse(typed).sentences[0])
+}
