@@ -3,14 +3,17 @@ import ./company { Oddity }
 import ./letter { Letter, Sentence, Word }
 import ./subjects { Subject }
 
-// All of these are points of suspicion.
+// These are points of suspicion.
 const per_mention = 1
 const per_repeat = 1
-const to_notice = 4
-const to_suspect = 8
-const to_ban = 12
 
-pub type Standing = innocent | noticed | suspect | banned
+// A subject has a standing from so many points on. Its relatives each get `spread` when it does.
+pub table Standing | from: Int | spread: Int {
+  innocent         | 0         | 0
+  noticed          | 4         | 0
+  suspect          | 8         | 1
+  banned           | 12        | 2
+}
 
 pub type Chaperone {
   suspicion: [Int; 24] = [0; 24],  // for each Subject, by its position
@@ -18,9 +21,15 @@ pub type Chaperone {
 }
 
 // What she held against one subject in one letter.
-pub data Charge { subject: Subject, points: Int, is_repeated: Bool, oddities: List<Oddity> }
+pub data Charge { subject: Subject, points: Size, is_repeated: Bool, oddities: List<Oddity> }
 
-pub data Findings { charges: List<Charge>, bans: List<Subject> }
+// `through` is the related subject whose disgrace was the last straw, if one was.
+pub data Ban { subject: Subject, through: Subject? }
+
+pub data Findings { charges: List<Charge>, bans: List<Ban> }
+
+// Suspicion that's on its way to a subject.
+data Doubt { subject: Subject, points: Size, through: Subject? }
 
 pub fn Chaperone.new() -> Chaperone { Chaperone {} }
 
@@ -28,9 +37,9 @@ pub fn Chaperone.suspicion_of(self, subject: Subject) -> Int { @suspicion[Int(su
 
 pub fn Chaperone.standing(self, subject: Subject) -> Standing {
   points = @suspicion_of(subject)
-  if points >= to_ban { return :banned }
-  if points >= to_suspect { return :suspect }
-  if points >= to_notice { :noticed } else { :innocent }
+  if points >= Standing.banned.from { return :banned }
+  if points >= Standing.suspect.from { return :suspect }
+  if points >= Standing.noticed.from { :noticed } else { :innocent }
 }
 
 pub fn Chaperone.has_banned(self, subject: Subject) -> Bool { @standing(subject) == :banned }
@@ -74,15 +83,41 @@ fn Chaperone.charge(self, letter: Letter, subject: Subject) -> Charge? {
   Charge { subject, points, is_repeated: repeats > 0, oddities }
 }
 
+// Each step down in a subject's standing casts doubt on its relatives, and so on in turn. That
+// ends, since a subject takes each step only once.
+fn Chaperone.spread(edit self, charges: [Charge]) -> List<Ban> {
+  var doubts = Deque<Doubt>(), bans = List<Ban>()
+  for charge in charges {
+    doubts.push_back(Doubt { subject: charge.subject, points: charge.points, through: none })
+  }
+
+  while doubts.pop_front() is some(doubt) {
+    before = @suspicion_of(doubt.subject)
+    after = before + doubt.points
+    @suspicion[Int(doubt.subject)] = after
+    for standing in Standing.all {
+      if not (before < standing.from <= after) { continue }
+      if standing == :banned {
+        bans.push(Ban { subject: doubt.subject, through: doubt.through })
+      }
+
+      for relative in doubt.subject.relatives() {
+        doubts.push_back(Doubt {
+          subject: relative,
+          points: standing.spread,
+          through: doubt.subject,
+        })
+      }
+    }
+  }
+
+  bans
+}
+
 // Takes a letter that she has already struck.
 pub fn Chaperone.judge(edit self, letter: Letter) -> Findings {
   charges = Subject.all.filter_map(subject => @charge(letter, subject))
-  var bans = List<Subject>()
-  for charge in charges {
-    @suspicion[Int(charge.subject)] += charge.points
-    if @has_banned(charge.subject) { bans.push(charge.subject) }
-  }
-
+  bans = @spread(charges)
   @last_mentioned = charges.map(charge => charge.subject)
   Findings { charges, bans }
 }

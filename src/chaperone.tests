@@ -5,7 +5,7 @@ fn Chaperone.peruse(edit self, typed: Str) -> Findings { @judge(@strike(parse(ty
 // A chaperone who has banned these subjects, and suspects no others.
 fn banning(banned: [Subject]) -> Chaperone {
   var aunt = Chaperone()
-  for subject in banned { aunt.suspicion[Int(subject)] = to_ban }
+  for subject in banned { aunt.suspicion[Int(subject)] = Standing.banned.from }
   aunt
 }
 
@@ -68,4 +68,38 @@ test "a banned word's blot is odd company for the next" {
   var aunt = banning([:hen])
   expect aunt.peruse("The hen laid an egg.").charges
     == [Charge { subject: :egg, points: 4, is_repeated: false, oddities: [:blot] }]
+}
+
+test "suspicion spreads to related words, and no further than it should" {
+  var aunt = Chaperone()
+  _ = aunt.peruse("Umbrella. ".repeat(5))
+  expect aunt.standing(:umbrella) == :suspect
+  expect aunt.suspicion_of(each(:cloud, :galosh)) == 1
+
+  _ = aunt.peruse("Umbrella. ".repeat(2))
+  expect aunt.has_banned(:umbrella)
+  expect aunt.suspicion_of(each(:cloud, :galosh)) == 3
+  expect aunt.suspicion_of(each(:scarf, :turnip)) == 0
+}
+
+test "one ban can bring down a word that the letter never mentions, and that one another" {
+  var aunt = Chaperone()
+  for subject in [Subject.umbrella, :galosh, :scarf] { aunt.suspicion[Int(subject)] = 11 }
+  expect aunt.peruse("An umbrella.").bans == [
+    Ban { subject: :umbrella, through: none },
+    Ban { subject: :galosh, through: :umbrella },
+    Ban { subject: :scarf, through: :galosh },
+  ]
+}
+
+test "every new ban is announced, once" (letters: List<List<Subject>>) {
+  var aunt = Chaperone(), announced = List<Subject>()
+  for mentions in letters {
+    findings = aunt.peruse(mentions.map(subject => "My heart is a {subject.name}").join("."))
+    announced.append(findings.bans.map(ban => ban.subject))
+    for subject in Subject.all {
+      expect announced.count(each => each == subject)
+        == if aunt.has_banned(subject) { 1 } else { 0 }
+    }
+  }
 }

@@ -20,7 +20,7 @@ fn main() -> u8 {
   io.each_stdin_line(line => {
     struck = aunt.strike(letter.parse(line.utf8_lossy()))
     Console.print(struck.text())
-    for subject in aunt.judge(struck).bans { Console.print("Banned: {subject.name}") }
+    for ban in aunt.judge(struck).bans { Console.print("Banned: {ban.subject.name}") }
   })
 
   0

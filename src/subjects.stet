@@ -52,6 +52,33 @@ pub fn Topic.subjects(self) -> List<Subject> {
   Subject.all.filter(subject => subject.topic == self)
 }
 
+// Where one thing leads to another, across topics.
+const associations: List<(Subject, Subject)> = [
+  (:umbrella, :galosh),
+  (:puddle, :goose),
+  (:cloud, :kettle),
+  (:potato, :button),  // Both have jackets.
+  (:cabbage, :hen),
+  (:egg, :spoon),
+  (:egg, :curate),
+  (:loaf, :sermon),
+  (:hassock, :feather),
+]
+
+pub fn Subject.is_related_to(self, other: Subject) -> Bool {
+  self != other
+    and (@topic == other.topic
+      or associations.has((self, other))
+      or associations.has((other, self)))
+}
+
+pub fn Subject.relatives(self) -> List<Subject> {
+  Subject.all.filter(other => @is_related_to(other))
+}
+
+expect Subject.umbrella.relatives() == [:puddle, :cloud, :barometer, :galosh]
+expect Subject.galosh.relatives() == [:umbrella, :scarf, :button, :mitten]
+
 test "a subject is known by its singular and its plurals" {
   subject = each(Subject.all)
   expect named(each(subject.name, subject.plural, "{subject.name}s")) == subject
