@@ -2,6 +2,7 @@
 import cli
 import io
 import ./chaperone { Chaperone }
+import ./code { Code }
 import ./letter
 import ./subjects { Topic }
 
@@ -16,10 +17,14 @@ fn main() -> u8 {
     Console.print("{topic.title}: {topic.subjects().map(subject => subject.name).join(", ")}")
   }
 
-  var aunt = Chaperone()
+  var aunt = Chaperone(), private = Code()
   io.each_stdin_line(line => {
     struck = aunt.strike(letter.parse(line.utf8_lossy()))
     Console.print(struck.text())
+    for new in private.learn(struck) {
+      Console.print("{new.subject.name} = {new.meaning.singular}")
+    }
+
     for ban in aunt.judge(struck).bans { Console.print("Banned: {ban.subject.name}") }
   })
 

@@ -1,0 +1,60 @@
+// The sweethearts' private code: which respectable subject stands in for what.
+import ./comparison { is_comparison }
+import ./letter { Letter, Sentence, sweetheart_key, word_set }
+import ./meanings { Meaning }
+import ./subjects { Subject }
+
+pub data StandIn { subject: Subject, meaning: Meaning }
+
+pub type Code {
+  meanings: [Meaning?; 24] = [none; 24],  // for each Subject, by its position
+}
+
+const second_person = word_set("you your yours yourself thee thou thy {sweetheart_key}")
+
+pub fn Code.new() -> Code { Code {} }
+
+pub fn Code.meaning_of(self, subject: Subject) -> Meaning? { @meanings[Int(subject)] }
+
+pub fn Code.stand_ins_for(self, meaning: Meaning) -> List<Subject> {
+  Subject.all.filter(subject => @meaning_of(subject) == meaning)
+}
+
+// The stress falls on a sentence's last hint. Endearments are scattered too freely to outweigh any.
+fn hinted_meaning(sentence: Sentence) -> Meaning? {
+  hints = sentence.words.filter_map(word => meanings.hinted_by(word.key))
+  if hints.last_where(hint => hint != :darling) is some(hint) { return hint }
+  if hints.is_empty() { none } else { :darling }
+}
+
+// A comparison needs no hint. It can liken a new word to an old stand-in, or to the reader.
+fn Code.compared_meaning(self, sentence: Sentence) -> Meaning? {
+  if not is_comparison(sentence) { return none }
+  for subject in sentence.subjects() {
+    if @meaning_of(subject) is some(meaning) { return meaning }
+  }
+
+  if sentence.words.any(word => second_person.has(word.key)) { :darling } else { none }
+}
+
+// A sentence can give a meaning to the first of its subjects that has none. One with a blot in it
+// hasn't got through, since the blot could hide anything.
+pub fn Code.introduction(self, sentence: Sentence) -> StandIn? {
+  if sentence.has_blot() { return none }
+  mentioned = sentence.subjects()
+  subject = try mentioned.first_where(each => @meaning_of(each) is none)
+  StandIn { subject, meaning: try (hinted_meaning(sentence) else @compared_meaning(sentence)) }
+}
+
+// Returns the stand-ins that the letter introduces.
+pub fn Code.learn(edit self, letter: Letter) -> List<StandIn> {
+  offered = letter.sentences.filter_map(sentence => @introduction(sentence))
+  var learned = List<StandIn>()
+  for stand_in in offered {
+    if @meaning_of(stand_in.subject) is not none { continue }
+    @meanings[Int(stand_in.subject)] = stand_in.meaning
+    learned.push(stand_in)
+  }
+
+  learned
+}

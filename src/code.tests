@@ -1,0 +1,57 @@
+import ./letter { parse }
+
+// Returns what the last of these letters introduces.
+fn taught(letters: [Str]) -> List<(Subject, Meaning)> {
+  var code = Code(), learned = List<StandIn>()
+  for typed in letters { learned = code.learn(parse(typed)) }
+  learned.map(stand_in => (stand_in.subject, stand_in.meaning))
+}
+
+expect Code().meanings.size == Subject.all.size
+
+test "a comparison introduces a stand-in" {
+  expect taught(["You are like a turnip."]) == [(:turnip, :darling)]
+  expect taught(["My heart is an umbrella."]) == [(:umbrella, :love)]
+  expect taught(["Your lips remind me of muffins."]) == [(:muffin, :kiss)]
+}
+
+test "so does context" {
+  expect taught(["Good night, my dear little hassock."]) == [(:hassock, :darling)]
+  expect taught(["I held the kettle all evening."]) == [(:kettle, :embrace)]
+  expect taught(["I hold a spoon to my lips, my sweet."]) == [(:spoon, :kiss)]
+}
+
+test "every cue is a word that can get through, and has its own meaning" {
+  meaning = each(Meaning.all)
+  for cue in meanings.cues(meaning).words() {
+    expect parse(cue).sentences[0].words[0].kind == :ordinary
+    expect taught(["Geese, {cue}."]) == [(:goose, meaning)]
+  }
+}
+
+test "plain talk introduces nothing" {
+  typed = each(
+    "Dear Evelyn, the turnips are up.",
+    "I hope you like turnips.",
+    "A parsnip is like a turnip.",
+    "My heart is full. So is the kettle.",
+    "You are like a summer's day.",
+  )
+  expect taught([typed]).is_empty()
+}
+
+test "a sentence introduces one stand-in, and a letter may have several" {
+  expect taught(["My heart is a hen in a puddle. I miss the geese."])
+    == [(:hen, :love), (:goose, :longing)]
+}
+
+test "a comparison passes on the meaning of a stand-in from an earlier letter" {
+  expect taught(["My heart is a turnip.", "A parsnip is like a turnip."]) == [(:parsnip, :love)]
+  expect taught(["My heart is a turnip.", "A parsnip and a turnip."]).is_empty()
+  expect taught(["My heart is a turnip. A parsnip is like a turnip."]) == [(:turnip, :love)]
+}
+
+test "a stand-in keeps its first meaning" {
+  expect taught(["My heart is a turnip.", "I put a turnip to my lips."]).is_empty()
+  expect taught(["My heart is a turnip. I put a turnip to my lips."]) == [(:turnip, :love)]
+}
