@@ -7,6 +7,8 @@ import ./subjects { Subject }
 const per_mention = 1
 const per_repeat = 1
 
+const improper_words_to_burn = 3
+
 // A subject has a standing from so many points on. Its relatives each get `spread` when it does.
 pub table Standing | from: Int | spread: Int {
   innocent         | 0         | 0
@@ -27,6 +29,14 @@ pub data Charge { subject: Subject, points: Size, is_repeated: Bool, oddities: L
 pub data Ban { subject: Subject, through: Subject? }
 
 pub data Findings { charges: List<Charge>, bans: List<Ban> }
+
+pub type Verdict =
+  | passed
+  | returned  // It has no respectable subject, so she reads no further.
+  | burned
+
+// `page` is the letter as she leaves it.
+pub data Inspection { page: Letter, verdict: Verdict, findings: Findings }
 
 // Suspicion that's on its way to a subject.
 data Doubt { subject: Subject, points: Size, through: Subject? }
@@ -115,9 +125,23 @@ fn Chaperone.spread(edit self, charges: [Charge]) -> List<Ban> {
 }
 
 // Takes a letter that she has already struck.
-pub fn Chaperone.judge(edit self, letter: Letter) -> Findings {
+fn Chaperone.judge(edit self, letter: Letter) -> Findings {
   charges = Subject.all.filter_map(subject => @charge(letter, subject))
   bans = @spread(charges)
   @last_mentioned = charges.map(charge => charge.subject)
   Findings { charges, bans }
+}
+
+fn verdict_on(letter: Letter) -> Verdict {
+  if letter.subjects().is_empty() { return :returned }
+  improper = letter.sentences.sum(each => each.words.count(word => word.kind is :improper))
+  if improper >= improper_words_to_burn { :burned } else { :passed }
+}
+
+// A word that this letter gets banned is struck from the next letter on.
+pub fn Chaperone.inspect(edit self, letter: Letter) -> Inspection {
+  page = @strike(letter)
+  verdict = verdict_on(letter)
+  findings = if verdict == :returned { Findings { charges: [], bans: [] } } else { @judge(page) }
+  Inspection { page, verdict, findings }
 }

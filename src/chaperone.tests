@@ -1,6 +1,6 @@
 import ./letter { parse }
 
-fn Chaperone.peruse(edit self, typed: Str) -> Findings { @judge(@strike(parse(typed))) }
+fn Chaperone.peruse(edit self, typed: Str) -> Findings { @inspect(parse(typed)).findings }
 
 // A chaperone who has banned these subjects, and suspects no others.
 fn banning(banned: [Subject]) -> Chaperone {

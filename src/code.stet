@@ -58,3 +58,28 @@ pub fn Code.learn(edit self, letter: Letter) -> List<StandIn> {
 
   learned
 }
+
+// What a letter says by the stand-ins that its reader already knows.
+pub fn Code.said_by(self, letter: Letter) -> List<Meaning> {
+  mentioned = letter.subjects()
+  Meaning.all.filter(meaning => mentioned.any(subject => @meaning_of(subject) == meaning))
+}
+
+// Spells the letter out, with each stand-in's meaning in capitals in its place.
+pub fn Code.gloss(self, letter: Letter) -> Text {
+  var plain = letter
+  for edit sentence in plain.sentences {
+    for at in 0..sentence.words.size {
+      subject = sentence.words[at].subject() else continue
+      meaning = @meaning_of(subject) else continue
+      noun = if sentence.words[at].key == subject.name { meaning.singular } else { meaning.plural }
+      sentence.words[at].written = noun.upper_ascii()
+      if at > 0 and sentence.words[at - 1].key is "a" | "an" {
+        edit article = sentence.words[at - 1].written
+        article = article.first_chars(1) + subjects.article_for(noun)[1..]
+      }
+    }
+  }
+
+  plain.text()
+}

@@ -1,9 +1,8 @@
 // Nothing Left to Mention: a game of love letters, played a line at a time.
 import cli
 import io
-import ./chaperone { Chaperone }
-import ./code { Code }
 import ./letter
+import ./post { Post }
 import ./subjects { Topic }
 
 // Exchange love letters under a chaperone's eye. Each line that you type is one letter.
@@ -17,15 +16,12 @@ fn main() -> u8 {
     Console.print("{topic.title}: {topic.subjects().map(subject => subject.name).join(", ")}")
   }
 
-  var aunt = Chaperone(), private = Code()
+  var post = Post()
   io.each_stdin_line(line => {
-    struck = aunt.strike(letter.parse(line.utf8_lossy()))
-    Console.print(struck.text())
-    for new in private.learn(struck) {
-      Console.print("{new.subject.name} = {new.meaning.singular}")
-    }
-
-    for ban in aunt.judge(struck).bans { Console.print("Banned: {ban.subject.name}") }
+    delivery = post.send(letter.parse(line.utf8_lossy()))
+    Console.print(delivery.inspection.page.text())
+    if delivery.gloss is some(gloss) { Console.print(gloss) }
+    for ban in delivery.inspection.findings.bans { Console.print("Banned: {ban.subject.name}") }
   })
 
   0

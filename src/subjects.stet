@@ -48,6 +48,11 @@ pub fn named(word: Str) -> Subject? {
   none
 }
 
+// This is right for the subjects and their meanings, though not for all of English.
+pub fn article_for(noun: Str) -> Str {
+  if noun.get(0) is some('a' | 'e' | 'i' | 'o' | 'u') { "an" } else { "a" }
+}
+
 pub fn Topic.subjects(self) -> List<Subject> {
   Subject.all.filter(subject => subject.topic == self)
 }

@@ -1,0 +1,34 @@
+// The one road that every letter takes, whoever wrote it: past the chaperone, and then to its
+// reader.
+import ./chaperone { Chaperone, Inspection }
+import ./code { Code, StandIn }
+import ./letter { Letter }
+import ./meanings { Meaning }
+import ./subjects { Subject }
+
+pub type Post { pub readonly aunt: Chaperone, pub readonly code: Code }
+
+pub data Delivery {
+  inspection: Inspection,
+  said: List<Meaning> = [],
+  gloss: Text? = none,  // the letter as its reader takes it, if it says anything
+  learned: List<StandIn> = [],
+}
+
+pub fn Post.new() -> Post { Post { aunt: Chaperone(), code: Code() } }
+
+pub fn Post.send(edit self, letter: Letter) -> Delivery {
+  inspection = @aunt.inspect(letter)
+  if inspection.verdict != :passed { return Delivery { inspection } }
+
+  // A stand-in says nothing in the letter that introduces it, so this comes before the learning.
+  said = @code.said_by(inspection.page)
+  gloss: Text? = if said.is_empty() { none } else { @code.gloss(inspection.page) }
+  learned = @code.learn(inspection.page)
+  Delivery { inspection, said, gloss, learned }
+}
+
+// The stand-ins for a meaning that can still be written.
+pub fn Post.usable(self, meaning: Meaning) -> List<Subject> {
+  @code.stand_ins_for(meaning).filter(subject => not @aunt.has_banned(subject))
+}
