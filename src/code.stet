@@ -59,10 +59,15 @@ pub fn Code.learn(edit self, letter: Letter) -> List<StandIn> {
   learned
 }
 
-// What a letter says by the stand-ins that its reader already knows.
-pub fn Code.said_by(self, letter: Letter) -> List<Meaning> {
-  mentioned = letter.subjects()
-  Meaning.all.filter(meaning => mentioned.any(subject => @meaning_of(subject) == meaning))
+// What a letter says, with the first stand-in that it uses for each thing.
+pub fn Code.said_by(self, letter: Letter) -> List<StandIn> {
+  var said = List<StandIn>()
+  for subject in letter.subjects() {
+    meaning = @meaning_of(subject) else continue
+    if not said.any(each => each.meaning == meaning) { said.push(StandIn { subject, meaning }) }
+  }
+
+  said
 }
 
 // Spells the letter out, with each stand-in's meaning in capitals in its place.

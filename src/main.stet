@@ -2,13 +2,20 @@
 import cli
 import io
 import ./letter
-import ./post { Post }
+import ./post { Delivery, Post }
 import ./subjects { Topic }
+import ./sweetheart { Sweetheart }
 
 // Exchange love letters under a chaperone's eye. Each line that you type is one letter.
 data Options {}
 
 Options is cli.Cli
+
+fn show(delivery: Delivery) {
+  Console.print(delivery.inspection.page.text())
+  if delivery.gloss is some(gloss) { Console.print(gloss) }
+  for ban in delivery.inspection.findings.bans { Console.print("Banned: {ban.subject.name}") }
+}
 
 fn main() -> u8 {
   _ = cli.read<Options>("nothing-left-to-mention") catch e { return cli.report(e) }
@@ -16,12 +23,12 @@ fn main() -> u8 {
     Console.print("{topic.title}: {topic.subjects().map(subject => subject.name).join(", ")}")
   }
 
-  var post = Post()
+  var post = Post(), evelyn = Sweetheart()
   io.each_stdin_line(line => {
-    delivery = post.send(letter.parse(line.utf8_lossy()))
-    Console.print(delivery.inspection.page.text())
-    if delivery.gloss is some(gloss) { Console.print(gloss) }
-    for ban in delivery.inspection.findings.bans { Console.print("Banned: {ban.subject.name}") }
+    sent = post.send(letter.parse(line.utf8_lossy()))
+    show(sent)
+    if sent.inspection.verdict == :returned or post.aunt.permitted().is_empty() { return }
+    show(post.send(evelyn.reply(sent, post)))
   })
 
   0

@@ -10,7 +10,7 @@ pub type Post { pub readonly aunt: Chaperone, pub readonly code: Code }
 
 pub data Delivery {
   inspection: Inspection,
-  said: List<Meaning> = [],
+  said: List<StandIn> = [],
   gloss: Text? = none,  // the letter as its reader takes it, if it says anything
   learned: List<StandIn> = [],
 }

@@ -1,0 +1,63 @@
+import ./meanings { Meaning }
+
+// Returns Evelyn's reply to the last of these letters, as it arrives.
+fn reply_to(letters: [Str]) -> Delivery {
+  var post = Post()
+  for typed in letters[..letters.size - 1] { _ = post.send(letter.parse(typed)) }
+  received = post.send(letter.parse(letters[letters.size - 1]))
+  var evelyn = Sweetheart()
+  post.send(evelyn.reply(received, post))
+}
+
+test "Evelyn picks up any stand-in, and answers in kind" {
+  meaning = each(Meaning.all)
+  for subject in Subject.all {
+    introduction = "{subject.name} {meanings.cues(meaning)}"
+    for reply in [reply_to([introduction]), reply_to([introduction, subject.plural])] {
+      expect reply.said.map(said => (said.subject, said.meaning)) == [(subject, meaning)]
+    }
+  }
+}
+
+test "a word that was never introduced is taken at face value" {
+  reply = reply_to(["I send you a thousand turnips."])
+  expect reply.inspection.page.subjects() == [:turnip]
+  expect reply.gloss is none
+}
+
+test "a word that has just been banned is struck from the reply" {
+  reply = reply_to(["You are a turnip.", "Turnip! ".repeat(5)])
+  expect reply.inspection.page.text().contains("your own ██████.")
+  expect reply.said.is_empty()
+}
+
+test "Evelyn learns nothing from a letter that's burned" {
+  reply = reply_to(["You are a hen. Kiss, kiss, kiss."])
+  expect reply.inspection.page.text().contains("smoke")
+  expect not reply.inspection.page.subjects().has(:hen)
+}
+
+test "each line has the one subject that it's given, and nothing improper" {
+  meaning = each(Meaning.all)
+  for line in phrasebook.welcomes(meaning) + phrasebook.answers(meaning) + phrasebook.small_talk {
+    page = Post().aunt.strike(letter.parse(fill(line, :egg)))
+    expect page.subjects() == [:egg] and page.text() == fill(line, :egg)
+  }
+
+  for line in phrasebook.on_blots + phrasebook.on_ashes + phrasebook.closings {
+    page = Post().aunt.strike(letter.parse(line))
+    expect page.subjects().is_empty() and page.text() == line
+  }
+}
+
+test "small talk introduces nothing" {
+  for line in phrasebook.small_talk {
+    var post = Post()
+    expect post.send(letter.parse(fill(line, :egg))).learned.is_empty()
+  }
+}
+
+test "Evelyn uses every line before repeating one" {
+  var evelyn = Sweetheart()
+  expect List.filled_by(4, _ => evelyn.choose(["a", "b", "c"])) == ["a", "b", "c", "a"]
+}
