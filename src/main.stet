@@ -1,10 +1,9 @@
 // Nothing Left to Mention: a game of love letters, played a line at a time.
 import cli
 import io
-import ./letter
-import ./post { Delivery, Post }
+import ./game { Game }
+import ./post { Delivery }
 import ./subjects { Topic }
-import ./sweetheart { Sweetheart }
 
 // Exchange love letters under a chaperone's eye. Each line that you type is one letter.
 data Options {}
@@ -23,12 +22,12 @@ fn main() -> u8 {
     Console.print("{topic.title}: {topic.subjects().map(subject => subject.name).join(", ")}")
   }
 
-  var post = Post(), evelyn = Sweetheart()
+  var game = Game()
   io.each_stdin_line(line => {
-    sent = post.send(letter.parse(line.utf8_lossy()))
-    show(sent)
-    if sent.inspection.verdict == :returned or post.aunt.permitted().is_empty() { return }
-    show(post.send(evelyn.reply(sent, post)))
+    round = game.play(line.utf8_lossy())
+    show(round.sent)
+    if round.reply is some(reply) { show(reply) }
+    if game.ending() is some(ending) { Console.print(ending.name) }
   })
 
   0
