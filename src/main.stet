@@ -2,33 +2,33 @@
 import cli
 import io
 import ./game { Game }
-import ./post { Delivery }
-import ./subjects { Topic }
+import ./narration
+import ./screen { Screen }
 
 // Exchange love letters under a chaperone's eye. Each line that you type is one letter.
 data Options {}
 
 Options is cli.Cli
 
-fn show(delivery: Delivery) {
-  Console.print(delivery.inspection.page.text())
-  if delivery.gloss is some(gloss) { Console.print(gloss) }
-  for ban in delivery.inspection.findings.bans { Console.print("Banned: {ban.subject.name}") }
+fn show(draw: fn(edit Screen)) {
+  var screen = Screen()
+  draw(edit screen)
+  for line in screen.lines { Console.print(line) }
 }
 
 fn main() -> u8 {
   _ = cli.read<Options>("nothing-left-to-mention") catch e { return cli.report(e) }
-  for topic in Topic.all {
-    Console.print("{topic.title}: {topic.subjects().map(subject => subject.name).join(", ")}")
-  }
+  var game = Game(), input = io.stdin()
+  show((edit screen) => screen.opening(game))
+  while game.ending() is none {
+    line = input.read_line() else {
+      show((edit screen) => screen.paragraph(narration.farewell))
+      break
+    }
 
-  var game = Game()
-  io.each_stdin_line(line => {
     round = game.play(line.utf8_lossy())
-    show(round.sent)
-    if round.reply is some(reply) { show(reply) }
-    if game.ending() is some(ending) { Console.print(ending.name) }
-  })
+    show((edit screen) => screen.round(round, game))
+  }
 
   0
 }

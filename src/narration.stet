@@ -1,0 +1,54 @@
+// The narrator's set pieces.
+import ./courtship { Wish }
+import ./game { Ending }
+import ./meanings { Meaning }
+
+pub const title = "NOTHING LEFT TO MENTION"
+
+pub const opening: List<Text> = [
+  "Little Muddock, 1896. You may write to Evelyn as often as you please, on any respectable subject. Evelyn's Aunt Honoria reads every line in both directions, and has sworn to go on doing so for as long as there is anything left that she can mention without blushing.",
+  "So get engaged before the words run out. Then run them out.",
+  "Each line that you type is one letter. Give an innocent word a private meaning, by comparison (\"You are like a turnip.\") or by context (\"I put the spoon to my lips.\"). In later letters it will speak for you (\"I send you a dozen spoons.\"), until she notices.",
+]
+
+pub table granted(wish: Wish) -> Str {
+  :pet_name    => "Evelyn reads it twice, and is no use to anybody for the rest of the morning."
+  :missed      => "Evelyn is seen at the window, looking down a road with nothing on it."
+  :declaration => "Evelyn says \"Oh,\" and pours the tea into the sugar."
+  :first_kiss  => "Evelyn comes down to dinner with ink on the upper lip."
+  :liberties   => "Evelyn has to go and stand in the larder for a while."
+  :rendezvous  => "You have eleven minutes together behind the potting shed, and from habit spend nine of them discussing the weather."
+  :proposal    => "Evelyn says yes, aloud, in the middle of family prayers. You are engaged! Now you may be as reckless as you like: leave Aunt Honoria nothing to mention."
+}
+
+// How the player might introduce a stand-in.
+pub table hint(meaning: Meaning) -> Str {
+  :darling => "compare Evelyn to something, or call it dear"
+  :longing => "miss something, or sigh for it, or dream of it"
+  :love    => "put something next to your heart, or your soul"
+  :kiss    => "bring something near a cheek, or your lips"
+  :embrace => "hold something, or take it in your arms"
+  :tryst   => "meet something at the gate, or at midnight"
+  :wedding => "bring something to the altar, or give it a ring"
+}
+
+pub fn closing(ending: Ending) -> List<Text> {
+  match ending {
+    :engaged => [
+      "Aunt Honoria opens her mouth at breakfast, goes through everything that she might say, and lays down her pen. The next letter comes with its seal unbroken.",
+      "\"She has given up! We may say anything we like, in plain English, and I have sat here an hour and find that plain English is not nearly strong enough. Come on Saturday. Bring vegetables. Evelyn.\"",
+      "You are married in June. Nobody can understand why the aunt has to be helped from the church when it comes on to rain and the umbrellas go up.",
+    ]
+    :unfinished => [
+      "There being no respectable subject left, Aunt Honoria declares the correspondence closed, and takes Evelyn to Harrogate for her nerves.",
+      "Evelyn knows that you love, but you never did get as far as asking. In the autumn a parcel comes, with no letter in it. It is a turnip. You begin looking up trains.",
+    ]
+    :unspoken => [
+      "There being no respectable subject left, Aunt Honoria declares the correspondence closed.",
+      "Evelyn keeps your letters in a hatbox, and will always wonder what you were trying to say. The only heart that you have thoroughly disturbed is the aunt's.",
+    ]
+  }
+}
+
+pub const farewell =
+  "You lay down your pen. Aunt Honoria is surprised to find herself listening for the post."

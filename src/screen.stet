@@ -1,0 +1,130 @@
+// Turns the game into lines of text. The tables come last, where they're in sight of the prompt.
+import unicode
+import unicode/wrapping
+import ./chaperone { Ban, Chaperone }
+import ./courtship { Wish }
+import ./game { Game, Round }
+import ./meanings { Meaning }
+import ./narration
+import ./post { Delivery, Post }
+import ./subjects { Subject, Topic }
+
+const width = 78
+
+pub type Screen { pub readonly lines: List<Text> = [] }
+
+pub fn Screen.new() -> Screen { Screen {} }
+
+// Begins with `label`, and lines up the rest of the text below where it started.
+fn Screen.wrap(edit self, label: Str, text: Str) {
+  indent = label.char_count()
+  rows = wrapping.at_spaces(text, F64(width - indent), word => F64(unicode.display_width(word)))
+  for at, row in rows {
+    @lines.push(if at == 0 { "{label}{row}" } else { " ".repeat(indent) + row })
+  }
+}
+
+fn Screen.gap(edit self) { @lines.push("") }
+
+pub fn Screen.paragraph(edit self, text: Str) {
+  @gap()
+  @wrap("", text)
+}
+
+fn Screen.heading(edit self, title: Str) {
+  @gap()
+  @lines.push(unicode.pad_end("── {title} ", width, '─'))
+}
+
+fn Screen.note(edit self, text: Str) { @wrap("  * ", text) }
+
+fn shouted(meaning: Meaning) -> Text { meaning.singular.upper_ascii() }
+
+fn ban_notice(ban: Ban) -> Text {
+  reason = if ban.through is some(other) { ", for being too near \"{other.name}\"" } else { "" }
+  "Aunt Honoria blushes, and bans \"{ban.subject.name}\"{reason}."
+}
+
+fn Screen.delivery(edit self, title: Str, delivery: Delivery) {
+  @heading(title)
+  @wrap("  ", delivery.inspection.page.text())
+  if delivery.gloss is some(gloss) {
+    @gap()
+    @wrap("  That is: ", gloss)
+  }
+
+  var notes = List<Text>()
+  match delivery.inspection.verdict {
+    :passed => {}
+    :returned => notes.push("Returned: it mentions nothing on Aunt Honoria's list of subjects.")
+    :burned => notes.push("Aunt Honoria carries this one to the fire with the tongs.")
+  }
+
+  for new in delivery.learned {
+    notes.push("Between you two, \"{new.subject.name}\" now means {shouted(new.meaning)}.")
+  }
+
+  notes.append(delivery.inspection.findings.bans.map(ban_notice))
+  if not notes.is_empty() { @gap() }
+  for note in notes { @note(note) }
+}
+
+fn marked(aunt: Chaperone, subject: Subject) -> Text {
+  match aunt.standing(subject) {
+    :innocent => "{subject.name}"
+    :noticed => "{subject.name}?"
+    :suspect => "{subject.name}??"
+    :banned => "█".repeat(subject.name.size)
+  }
+}
+
+fn Screen.subjects(edit self, aunt: Chaperone) {
+  @heading("Left to mention: {aunt.permitted().size} of {Subject.all.size}")
+  for topic in Topic.all {
+    cells = topic.subjects().map(subject => unicode.pad_end(marked(aunt, subject), 13))
+    @lines.push("  {topic.title.pad_end(16)}{cells.join("").trim_end()}")
+  }
+}
+
+fn Screen.stand_ins(edit self, post: Post, meaning: Meaning) {
+  usable = post.usable(meaning).map(subject => marked(post.aunt, subject))
+  words = if usable.is_empty() {
+    "needs a word: {narration.hint(meaning)}"
+  } else {
+    usable.join(", ")
+  }
+
+  @wrap("  {shouted(meaning).pad_end(9)}", words)
+}
+
+fn Screen.prompt(edit self, game: Game) {
+  @subjects(game.post.aunt)
+  if game.courtship.wish() is some(wish) {
+    @paragraph(
+      "Evelyn hopes {wish.hope} ({Int(wish) + 1} of {Wish.all.size}). In one letter, send:"
+    )
+    for meaning in wish.meanings() { @stand_ins(game.post, meaning) }
+  } else {
+    @paragraph("You are engaged. It only remains to make her blush at the rest.")
+  }
+
+  @paragraph("Your letter:")
+}
+
+pub fn Screen.opening(edit self, game: Game) {
+  @lines.push(narration.title)
+  for text in narration.opening { @paragraph(text) }
+  @prompt(game)
+}
+
+// `game` is as the round has left it.
+pub fn Screen.round(edit self, round: Round, game: Game) {
+  @delivery("Your letter, as it leaves her hands", round.sent)
+  if round.granted is some(wish) { @paragraph(narration.granted(wish)) }
+  if round.reply is some(reply) { @delivery("Evelyn's reply", reply) }
+
+  ending = game.ending() else return @prompt(game)
+  @heading("Nothing left to mention")
+  for text in narration.closing(ending) { @paragraph(text) }
+  @paragraph("THE END")
+}
