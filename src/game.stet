@@ -1,21 +1,29 @@
 // A whole correspondence, a round at a time.
+import ./chaperone { Inspection }
 import ./courtship { Courtship, Wish }
+import ./diary { Diary, Entry }
 import ./letter
 import ./post { Delivery, Post }
 import ./sweetheart { Sweetheart }
 
-pub type Game { pub readonly post: Post, pub readonly courtship: Courtship, evelyn: Sweetheart }
+pub type Game {
+  pub readonly post: Post,
+  pub readonly courtship: Courtship,
+  pub readonly diary: Diary,
+  evelyn: Sweetheart,
+}
 
 pub data Round {
   sent: Delivery,
   granted: Wish?,
   reply: Delivery?,  // none if the letter was returned, or left Evelyn nothing to mention
+  entry: Entry?,     // none if the letter was returned
 }
 
 pub type Ending = engaged | unfinished | unspoken
 
 pub fn Game.new() -> Game {
-  Game { post: Post(), courtship: Courtship(), evelyn: Sweetheart() }
+  Game { post: Post(), courtship: Courtship(), diary: Diary(), evelyn: Sweetheart() }
 }
 
 // This is none while there's something left to mention.
@@ -27,11 +35,17 @@ pub fn Game.ending(self) -> Ending? {
 
 pub fn Game.play(edit self, typed: Str) -> Round {
   sent = @post.send(letter.parse(typed))
-  granted = @courtship.hear(sent.said.map(said => said.meaning))
-  if sent.inspection.verdict == :returned or @ending() is not none {
-    return Round { sent, granted, reply: none }
+  if sent.inspection.verdict == :returned {
+    return Round { sent, granted: none, reply: none, entry: none }
   }
 
-  reply = @post.send(@evelyn.reply(sent, @post))
-  Round { sent, granted, reply }
+  granted = @courtship.hear(sent.said.map(said => said.meaning))
+  var reply: Delivery? = none, inspections: List<Inspection> = [sent.inspection]
+  if @ending() is none {
+    delivery = @post.send(@evelyn.reply(sent, @post))
+    inspections.push(delivery.inspection)
+    reply = delivery
+  }
+
+  Round { sent, granted, reply, entry: @diary.write(inspections, @post.aunt) }
 }

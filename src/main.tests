@@ -22,6 +22,7 @@ test "a stand-in is introduced, understood, banned and struck" with scenarios {
     expect shown.contains("\"potato\" now means LOVE.")
     expect shown.contains("That is: I send you LOVE, and more LOVE.")
     expect shown.contains("bans \"potato\".")
+    expect shown.contains("without their jackets")
     expect shown.contains("Are the ████████ safe?")
     expect shown.ends_with("post.\n")
   })

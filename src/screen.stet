@@ -3,6 +3,7 @@ import unicode
 import unicode/wrapping
 import ./chaperone { Ban, Chaperone }
 import ./courtship { Wish }
+import ./diary { Entry }
 import ./game { Game, Round }
 import ./meanings { Meaning }
 import ./narration
@@ -69,6 +70,14 @@ fn Screen.delivery(edit self, title: Str, delivery: Delivery) {
   for note in notes { @note(note) }
 }
 
+fn Screen.entry(edit self, entry: Entry) {
+  @heading("Aunt Honoria's diary: {entry.day}")
+  for at, text in entry.paragraphs {
+    if at > 0 { @gap() }
+    @wrap("  ", text)
+  }
+}
+
 fn marked(aunt: Chaperone, subject: Subject) -> Text {
   match aunt.standing(subject) {
     :innocent => "{subject.name}"
@@ -122,6 +131,7 @@ pub fn Screen.round(edit self, round: Round, game: Game) {
   @delivery("Your letter, as it leaves her hands", round.sent)
   if round.granted is some(wish) { @paragraph(narration.granted(wish)) }
   if round.reply is some(reply) { @delivery("Evelyn's reply", reply) }
+  if round.entry is some(entry) { @entry(entry) }
 
   ending = game.ending() else return @prompt(game)
   @heading("Nothing left to mention")

@@ -1,0 +1,102 @@
+// Aunt Honoria's diary. Like her, it's given only what was on the page.
+import ./chaperone { Chaperone, Charge, Inspection }
+import ./letter
+import ./recollections { euphemism, moods, reassurances }
+import ./subjects { Subject, Topic }
+
+const bans_per_mood = 4
+const incidents_per_entry = 3
+const days: List<Text> = ["Monday", "Tuesday", "Wednesday", "Thursday", "Friday", "Saturday"]
+
+pub data Entry { day: Text, paragraphs: List<Text> }
+
+pub type Diary { pub readonly entries: List<Entry> = [], last_mood: Int? = none }
+
+pub fn Diary.new() -> Diary { Diary {} }
+
+// Gives the gravest reason for a charge, so that the player can learn what she looks for.
+fn complaint(charge: Charge, turn: Size) -> Text? {
+  many = charge.subject.plural
+  oddity = charge.oddities.max_by(each => each.points()) else {
+    if not charge.is_repeated { return none }
+    return ["More {many}. Nobody needs so many.", "I seem to hear of nothing but {many}."][turn % 2]
+  }
+
+  match oddity {
+    :blot => "I notice that where I have had to use the ink, {many} are never far off."
+    :warmth(word) => [
+      "What has the word \"{word}\" to do with {many}? I have looked in Mrs. Beeton.",
+      "Found \"{word}\" in the same sentence as {many}. It may be innocent.",
+      "I have known {many} for fifty years, and never felt called upon to say \"{word}.\"",
+    ][turn % 3]
+    :comparison => [
+      "A comparison has been drawn, involving {many}. I do not hold with things being like things.",
+      "Another figure of speech, with {many} in it. That is how Byron began.",
+    ][turn % 2]
+    :stray(other) =>
+      "I cannot think of any honest business that {many} could have with {other.plural}."
+  }
+}
+
+fn blushes(banned: [Subject], aunt: Chaperone) -> List<Text> {
+  told = banned.first_items(incidents_per_entry)
+  var paragraphs = told.map(subject => "{recollections.incident(subject)}")
+  if banned.size > told.size {
+    paragraphs.push(
+      "Nor can I face {banned[told.size..].map(each => euphemism(each)).join(", or ")}."
+    )
+  }
+
+  for topic in Topic.all {
+    is_gone = topic.subjects().all(subject => aunt.has_banned(subject))
+    if is_gone and banned.any(subject => subject.topic == topic) {
+      paragraphs.push(recollections.renunciation(topic))
+    }
+  }
+
+  paragraphs
+}
+
+// This is none once she can't order vegetables at all.
+fn vegetable_order(aunt: Chaperone) -> Text? {
+  vegetables = Topic.vegetables.subjects()
+  if vegetables.all(each => aunt.has_banned(each)) { return none }
+  names = vegetables.map(each => if aunt.has_banned(each) { euphemism(each) } else { each.plural })
+  "To order from Tubb's: {names.join(", ")}."
+}
+
+// Writes up a day's letters. `aunt` is as they have left her.
+pub fn Diary.write(edit self, letters: [Inspection], aunt: Chaperone) -> Entry {
+  turn = @entries.size
+  banned = letters.flat_map(each => each.findings.bans.map(ban => ban.subject))
+  charges = letters.flat_map(each => each.findings.charges)
+  var paragraphs = List<Text>()
+
+  open_charges = charges.filter(charge => not aunt.has_banned(charge.subject))
+  if open_charges.max_by(charge => charge.points) is some(worst)
+      and complaint(worst, turn) is some(text) {
+    paragraphs.push(text)
+  }
+
+  paragraphs.append(blushes(banned, aunt))
+
+  mood = (Subject.all.size - aunt.permitted().size) / bans_per_mood
+  if mood != @last_mood {
+    paragraphs.insert(if mood == 0 { 0 } else { paragraphs.size }, moods[mood])
+  }
+
+  @last_mood = mood
+
+  if paragraphs.is_empty() { paragraphs.push(reassurances[turn % reassurances.size]) }
+  is_order_due = turn == 0 or banned.any(subject => subject.topic == :vegetables)
+  if is_order_due and vegetable_order(aunt) is some(order) { paragraphs.push(order) }
+
+  // A complaint can name a second subject, which may have been banned since.
+  entry = Entry {
+    day: days[turn % days.size],
+    paragraphs: paragraphs.map(text => aunt.strike(letter.parse(text)).text()),
+  }
+
+  @entries.push(entry)
+  entry
+}

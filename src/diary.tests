@@ -1,0 +1,58 @@
+// Returns the diary's entry for the last of these letters.
+fn entry_after(letters: [Text]) -> Text {
+  var aunt = Chaperone(), diary = Diary(), text = ""
+  for typed in letters {
+    inspection = aunt.inspect(letter.parse(typed))
+    text = diary.write([inspection], aunt).paragraphs.join("\n")
+  }
+
+  text
+}
+
+fn wearing_out(subjects: [Subject]) -> Text {
+  subjects.map(subject => "{subject.name}. ".repeat(7)).join("")
+}
+
+expect moods.size == Subject.all.size / bans_per_mood + 1
+
+test "she says what made her suspicious" {
+  expect entry_after(["I put a spoon to my lips."]).contains("\"lips\" to do with spoons")
+  expect entry_after(["You are like a hen."])
+    .contains("A comparison has been drawn, involving hens")
+  expect entry_after(["Hens, hens."]).contains("More hens.")
+  expect entry_after(["A hen and a curate."]).contains("curates could have with hens")
+  expect entry_after(["I kissed a hen."]).contains("the ink, hens")
+  expect entry_after(["A hen.", "A curate."]) == reassurances[1]
+}
+
+test "ordering vegetables gets harder, and then impossible" {
+  expect entry_after(["A hen."]).ends_with("Tubb's: turnips, parsnips, cabbages, potatoes.")
+  expect entry_after([wearing_out([:turnip])])
+    .ends_with("the round ones, parsnips, cabbages, potatoes.")
+
+  entry = entry_after([wearing_out(Topic.vegetables.subjects())])
+  expect entry.contains("I can no longer order vegetables at all.")
+  expect not entry.contains("To order")
+}
+
+test "every ban is recorded, and never by its name" {
+  subject = each(Subject.all)
+  entry = entry_after([wearing_out([subject])])
+  expect entry.contains(recollections.incident(subject))
+  expect not letter.parse(entry).subjects().has(subject)
+}
+
+test "a banned word is struck even from a complaint about another" {
+  expect entry_after(["A hen and a curate. {wearing_out([:hen])}"])
+    .contains("could have with ████.")
+}
+
+test "a mood is recorded once, and the last when nothing is left" {
+  expect entry_after(["A hen."]).starts_with(moods[0])
+  expect not entry_after(["A hen.", "A hen."]).contains(moods[0])
+
+  entry = entry_after([wearing_out(Subject.all)])
+  expect entry.ends_with("\"Oh, Albert.\"")
+  expect entry.contains("Nor can I face the ones with eyes, or")
+  expect not entry.contains("█")
+}
