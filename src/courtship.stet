@@ -30,6 +30,8 @@ pub fn Courtship.new() -> Courtship { Courtship {} }
 // This is none once the sweethearts are engaged.
 pub fn Courtship.wish(self) -> Wish? { Wish.all.get(@granted) }
 
+pub fn Courtship.wanted(self) -> List<Meaning> { @wish()?.meanings() else [] }
+
 // Returns the wish that a letter has granted by saying these things.
 pub fn Courtship.hear(edit self, said: [Meaning]) -> Wish? {
   wish = try @wish()

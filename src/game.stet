@@ -42,7 +42,7 @@ pub fn Game.play(edit self, typed: Str) -> Round {
   granted = @courtship.hear(sent.said.map(said => said.meaning))
   var reply: Delivery? = none, inspections: List<Inspection> = [sent.inspection]
   if @ending() is none {
-    delivery = @post.send(@evelyn.reply(sent, @post))
+    delivery = @post.send(@evelyn.reply(sent, @courtship.wanted(), @post))
     inspections.push(delivery.inspection)
     reply = delivery
   }

@@ -92,6 +92,40 @@ pub fn answers(meaning: Meaning) -> List<Text> {
   }
 }
 
+// Each introduces a new stand-in, by the same rules as the player's.
+pub fn offers(meaning: Meaning) -> List<Text> {
+  match meaning {
+    :darling => [
+      "Since the old name is taken from us, you shall be my sweet <one>.",
+      "I have decided that you are like <a>, and will hear no argument.",
+    ]
+    :longing => [
+      "Being forbidden the other thing, I now sigh for <many>.",
+      "The house seems empty of everything but <many>.",
+    ]
+    :love => [
+      "My heart has moved house, and may now be found in the <one>.",
+      "Lately I find that my pulse quickens for <many>.",
+    ]
+    :kiss => [
+      "I have hung <a> where the mistletoe used to be.",
+      "For want of anything better, I have put <a> to my lips.",
+    ]
+    :embrace => [
+      "I have been reduced to holding <a>, and can recommend it.",
+      "I went all round the garden with <a> in my arms.",
+    ]
+    :tryst => [
+      "Should you happen by the gate at dusk, ask for <a>.",
+      "I hear that <many> are best seen by moonlight.",
+    ]
+    :wedding => [
+      "I have tried <a> on my ring finger, and it will do.",
+      "I could walk up an aisle with <a> just as well.",
+    ]
+  }
+}
+
 // For a subject that means only itself. These mustn't introduce it.
 pub const small_talk: List<Text> = [
   "I have little to report about <many>, though I have looked into it twice.",

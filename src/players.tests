@@ -5,12 +5,14 @@ import ./subjects { Subject }
 
 pub type Style =
   | careful   // takes the freshest word, and introduces it quietly
+  | poetic    // takes the freshest word, and draws one warm comparison
   | careless  // takes the next word on the list, and gushes
 
 fn introduction(style: Style, subject: Subject, meaning: Meaning) -> Text {
   cue = meanings.cues(meaning).words().first() else panic("a meaning has no cues")
   match style {
     :careful => "I bought a {subject.name}, and thought: {cue}."
+    :poetic => "My {cue} is like a {subject.name}."
     :careless => "My {cue} is like a {subject.name}, oh, such a {subject.name}!"
   }
 }
@@ -20,9 +22,9 @@ fn introduction(style: Style, subject: Subject, meaning: Meaning) -> Text {
 pub fn next_letter(game: Game, style: Style) -> Text {
   aunt = game.post.aunt
   var fresh = aunt.permitted().filter(subject => game.post.code.meaning_of(subject) is none)
-  if style == :careful { fresh.sort_by(subject => Int(aunt.standing(subject))) }
+  if style != :careless { fresh.sort_by(subject => Int(aunt.standing(subject))) }
 
-  wanted = game.courtship.wish()?.meanings() else []
+  wanted = game.courtship.wanted()
   missing = wanted.filter(meaning => game.post.usable(meaning).is_empty())
   if wanted.is_empty() or missing.size > fresh.size {
     return aunt.permitted().first_items(4).map(each => "My heart is like a {each.name}.").join(" ")

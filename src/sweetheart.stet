@@ -1,5 +1,6 @@
 // Evelyn, who picks up each stand-in that gets through and answers in kind.
 import ./letter { Letter }
+import ./meanings { Meaning }
 import ./phrasebook { fill }
 import ./post { Delivery, Post }
 import ./subjects { Subject }
@@ -22,9 +23,24 @@ fn neutral_subject(post: Post) -> Subject {
   }) else panic("Evelyn only writes while there's something to mention")
 }
 
+// Whether every word for a meaning was banned before this letter. Evelyn never says a thing first.
+fn is_lost(meaning: Meaning, received: Delivery, post: Post) -> Bool {
+  words = post.code.stand_ins_for(meaning)
+  is_news = received.inspection.findings.bans.any(ban => words.has(ban.subject))
+  not words.is_empty() and post.usable(meaning).is_empty() and not is_news
+}
+
+// Proposes a new word for one of the wanted meanings that has lost its own.
+fn Sweetheart.offer(edit self, wanted: [Meaning], received: Delivery, post: Post) -> Text? {
+  meaning = try wanted.first_where(each => is_lost(each, received, post))
+  subject = neutral_subject(post)
+  if post.code.meaning_of(subject) is not none { return none }
+  fill(@choose(phrasebook.offers(meaning)), subject)
+}
+
 // Evelyn hears of a ban only by seeing the blot, so this may use a word that `received` has just
 // had banned. It always mentions a subject, or it would be returned.
-pub fn Sweetheart.reply(edit self, received: Delivery, post: Post) -> Letter {
+pub fn Sweetheart.reply(edit self, received: Delivery, wanted: [Meaning], post: Post) -> Letter {
   page = received.inspection.page
   has_arrived = received.inspection.verdict == :passed
   var lines = List<Text>()
@@ -42,7 +58,9 @@ pub fn Sweetheart.reply(edit self, received: Delivery, post: Post) -> Letter {
     lines.push(fill(@choose(phrasebook.welcomes(new.meaning)), new.subject))
   }
 
-  if received.said.is_empty() and received.learned.is_empty() {
+  if @offer(wanted, received, post) is some(offer) {
+    lines.push(offer)
+  } else if received.said.is_empty() and received.learned.is_empty() {
     raised = if has_arrived { page.subjects() } else { [] }
     lines.push(fill(@choose(phrasebook.small_talk), raised.first() else neutral_subject(post)))
   }

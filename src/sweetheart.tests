@@ -1,12 +1,10 @@
-import ./meanings { Meaning }
-
 // Returns Evelyn's reply to the last of these letters, as it arrives.
-fn reply_to(letters: [Str]) -> Delivery {
+fn reply_to(letters: [Str], wanted: [Meaning] = []) -> Delivery {
   var post = Post()
   for typed in letters[..letters.size - 1] { _ = post.send(letter.parse(typed)) }
   received = post.send(letter.parse(letters[letters.size - 1]))
   var evelyn = Sweetheart()
-  post.send(evelyn.reply(received, post))
+  post.send(evelyn.reply(received, wanted, post))
 }
 
 test "Evelyn picks up any stand-in, and answers in kind" {
@@ -47,6 +45,26 @@ test "each line has the one subject that it's given, and nothing improper" {
   for line in phrasebook.on_blots + phrasebook.on_ashes + phrasebook.closings {
     page = Post().aunt.strike(letter.parse(line))
     expect page.subjects().is_empty() and page.text() == line
+  }
+}
+
+test "Evelyn offers a new word for a wanted meaning, once the old one's ban is known" {
+  ban = "Turnip! ".repeat(7)
+  expect reply_to(["You are a turnip.", ban], [:darling]).learned.is_empty()
+  expect reply_to(["You are a turnip.", ban, "Turnip?"], [:kiss]).learned.is_empty()
+  expect reply_to(["You are a turnip.", ban, "Turnip?"], [:kiss, :darling]).learned
+      .map(new => (new.subject, new.meaning))
+    == [(:umbrella, :darling)]
+}
+
+test "every offer introduces what it's meant to" {
+  meaning = each(Meaning.all)
+  for line in phrasebook.offers(meaning) {
+    for subject in Subject.all {
+      var post = Post()
+      learned = post.send(letter.parse(fill(line, subject))).learned
+      expect learned.map(new => (new.subject, new.meaning)) == [(subject, meaning)]
+    }
   }
 }
 
