@@ -70,7 +70,7 @@ pub fn Code.said_by(self, letter: Letter) -> List<StandIn> {
   said
 }
 
-// Spells the letter out, with each stand-in's meaning in capitals in its place.
+// Spells out the sentences that have stand-ins, with each one's meaning in capitals in its place.
 pub fn Code.gloss(self, letter: Letter) -> Text {
   var plain = letter
   for edit sentence in plain.sentences {
@@ -86,5 +86,10 @@ pub fn Code.gloss(self, letter: Letter) -> Text {
     }
   }
 
-  plain.text()
+  var spelled_out = List<Text>()
+  for at, sentence in plain.sentences {
+    if sentence != letter.sentences[at] { spelled_out.push(plain.sentence_text(at)) }
+  }
+
+  spelled_out.join(" ")
 }

@@ -88,6 +88,18 @@ pub fn Letter.text(self) -> Text {
   text + @ending
 }
 
+// One sentence with its own punctuation. The gap between two is divided at its last space.
+pub fn Letter.sentence_text(self, at: Size) -> Text {
+  var text = ""
+  for position, word in @sentences[at].words {
+    gap = if position == 0 and at > 0 { word.gap.cut_last(' ').1 else "" } else { word.gap }
+    text.add("{gap}{word.written}")
+  }
+
+  next = @sentences.get(at + 1) else return text + @ending
+  text + next.words[0].gap.cut_last(' ').0
+}
+
 pub fn Word.subject(self) -> Subject? {
   if @kind is :subject(subject) { subject } else { none }
 }

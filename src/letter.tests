@@ -24,6 +24,12 @@ expect sentence_sizes(each("", " ", "... 42")).is_empty()
 
 expect parse(" a\tb\u{1b}[2J\u{202e} ").text() == "a b[2J"
 
+test "a sentence keeps its own punctuation" {
+  letter = parse("(One.) \"Two, two!\" Three.Four?")
+  expect List.filled_by(4, at => letter.sentence_text(at))
+    == ["(One.)", "\"Two, two!\"", "Three.", "Four?"]
+}
+
 test "a letter reads as it was written" (typed: Text) {
   expect parse(typed).text() == legible(typed).trim()
 }

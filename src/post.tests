@@ -7,7 +7,7 @@ test "a stand-in is understood from the letter after its introduction" {
   expect post.write("I send you eggs.").said.is_empty()
   expect post.write("I put an egg to my lips. I send you eggs.").said.is_empty()
 
-  delivery = post.write("An egg now, and two EGGS later, and a hen.")
+  delivery = post.write("Good day. An egg now, and two EGGS later, and a hen. It rains.")
   expect delivery.said == [StandIn { subject: :egg, meaning: :kiss }]
   expect delivery.gloss == "A KISS now, and two KISSES later, and a hen."
 }
