@@ -1,6 +1,7 @@
 // Nothing Left to Mention: a game of love letters, played a line at a time.
 import cli
 import io
+import ./command
 import ./game { Game }
 import ./narration
 import ./screen { Screen }
@@ -10,25 +11,40 @@ data Options {}
 
 Options is cli.Cli
 
-fn show(draw: fn(edit Screen)) {
+// Returns none if the player wants to stop.
+fn respond(edit game: Game, line: Str) -> Screen? {
   var screen = Screen()
-  draw(edit screen)
+  match command.classify(line) {
+    :letter => {
+      round = game.play(line)
+      screen.round(round, game)
+      return screen
+    }
+    :command(:quit) => return none
+    :command(:help) => screen.help()
+    :command(:code) => screen.code(game.post)
+    :command(:diary) => screen.diary(game.diary)
+    :unknown_command => screen.paragraph("That isn't a command. {narration.commands}")
+    :nothing => {}
+  }
+
+  screen.invite()
+  screen
+}
+
+fn show(screen: Screen) {
   for line in screen.lines { Console.print(line) }
 }
 
 fn main() -> u8 {
   _ = cli.read<Options>("nothing-left-to-mention") catch e { return cli.report(e) }
   var game = Game(), input = io.stdin()
-  show((edit screen) => screen.opening(game))
+  show(Screen.opening(game))
   while game.ending() is none {
-    line = input.read_line() else {
-      show((edit screen) => screen.paragraph(narration.farewell))
-      break
-    }
-
-    round = game.play(line.utf8_lossy())
-    show((edit screen) => screen.round(round, game))
+    line = input.read_line() else break
+    show(respond(edit game, line.utf8_lossy()) else break)
   }
 
+  if game.ending() is none { show(Screen.farewell()) }
   0
 }

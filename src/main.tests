@@ -40,6 +40,21 @@ test "a whole game fits the screen, and reads nothing after its end" with scenar
   })
 }
 
+test "commands show the code and the diary, and send nothing" with scenarios {
+  with_game(() => {
+    shown = transcript([
+      "/diary", "I hugged a hen.", "/code", "", "/help", "/hen", "diary", "/quit", "Eggs.",
+    ])
+    expect shown.contains("nothing to record")
+    expect shown.contains("  EMBRACE  hen?\n")
+    expect shown.contains("How to go about it")
+    expect shown.contains("That isn't a command.")
+    expect shown.count("diary: Monday") == 2
+    expect shown.count("as it leaves her hands") == 1
+    expect shown.lines().all(line => line.char_count() <= 78)
+  })
+}
+
 test "each letter is answered before the next is typed" with scenarios {
   with_game(() => {
     process = start_command("")

@@ -9,6 +9,32 @@ pub const opening: List<Text> = [
   "Little Muddock, 1896. You may write to Evelyn as often as you please, on any respectable subject. Evelyn's Aunt Honoria reads every line in both directions, and has sworn to go on doing so for as long as there is anything left that she can mention without blushing.",
   "So get engaged before the words run out. Then run them out.",
   "Each line that you type is one letter. Give an innocent word a private meaning, by comparison (\"You are like a turnip.\") or by context (\"I put the spoon to my lips.\"). In later letters it will speak for you (\"I send you a dozen spoons.\"), until she notices.",
+  commands,
+]
+
+pub const commands = "You can also type /help, /code, /diary or /quit."
+
+pub const advice: List<(Text, Text)> = [
+  (
+    "Writing",
+    "A letter is one line, of as many sentences as you like. It has to mention a subject on the list. Words such as \"love\" and \"kiss\" are always struck out, and three of them get a letter burned.",
+  ),
+  (
+    "Introducing",
+    "Put a new subject in a sentence with a hint of what you mean, or compare it to Evelyn, or to a stand-in that you already have. A sentence with a blot in it introduces nothing. A stand-in speaks from the next letter on, and never changes its meaning.",
+  ),
+  (
+    "Suspicion",
+    "She counts every mention, Evelyn's too, and minds repeats. She minds odd company more: a warm word, a comparison, a blot, or a subject from another row. Something sensible in the sentence (boiling, mending, market, rain) halves that. There are hints too quiet for her to hear.",
+  ),
+  (
+    "Bans",
+    "A word is marked ? and then ?? before she bans it. Her doubts spread along its row, and to whatever else it reminds her of. She never forgets.",
+  ),
+  (
+    "Commands",
+    "/code lists your stand-ins, /diary reads her diary from the start, and /quit ends the game.",
+  ),
 ]
 
 pub table granted(wish: Wish) -> Str {

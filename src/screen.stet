@@ -3,7 +3,7 @@ import unicode
 import unicode/wrapping
 import ./chaperone { Ban, Chaperone }
 import ./courtship { Wish }
-import ./diary { Entry }
+import ./diary { Diary, Entry }
 import ./game { Game, Round }
 import ./meanings { Meaning }
 import ./narration
@@ -117,13 +117,40 @@ fn Screen.prompt(edit self, game: Game) {
     @paragraph("You are engaged. It only remains to make her blush at the rest.")
   }
 
-  @paragraph("Your letter:")
+  @invite()
 }
 
-pub fn Screen.opening(edit self, game: Game) {
-  @lines.push(narration.title)
-  for text in narration.opening { @paragraph(text) }
-  @prompt(game)
+pub fn Screen.invite(edit self) { @paragraph("Your letter:") }
+
+pub fn Screen.help(edit self) {
+  @heading("How to go about it")
+  for at, (topic, text) in narration.advice {
+    if at > 0 { @gap() }
+    @wrap("  {topic.pad_end(13)}", text)
+  }
+}
+
+pub fn Screen.code(edit self, post: Post) {
+  @heading("Between you two")
+  for meaning in Meaning.all { @stand_ins(post, meaning) }
+}
+
+pub fn Screen.diary(edit self, diary: Diary) {
+  if diary.entries.is_empty() { @paragraph("Aunt Honoria has nothing to record, so far.") }
+  for entry in diary.entries { @entry(entry) }
+}
+
+pub fn Screen.opening(game: Game) -> Screen {
+  var screen = Screen { lines: [narration.title] }
+  for text in narration.opening { screen.paragraph(text) }
+  screen.prompt(game)
+  screen
+}
+
+pub fn Screen.farewell() -> Screen {
+  var screen = Screen()
+  screen.paragraph(narration.farewell)
+  screen
 }
 
 // `game` is as the round has left it.
