@@ -28,6 +28,15 @@ test "a stand-in is introduced, understood, banned and struck" with scenarios {
   })
 }
 
+test "the player is told why a letter came to nothing" with scenarios {
+  with_game(() => {
+    expect transcript(["I send you eggs."]).contains("at face value")
+    expect transcript(["My love is an egg."]).contains("With a blot in its sentence, \"egg\"")
+    expect transcript(["How do you do?"]).contains("Returned")
+    expect transcript(["Eggs. Kiss, kiss, kiss."]).contains("to the fire")
+  })
+}
+
 test "a whole game fits the screen, and reads nothing after its end" with scenarios {
   var game = Game()
   letters = players.play_out(edit game, each(players.Style.all))

@@ -46,7 +46,26 @@ fn ban_notice(ban: Ban) -> Text {
   "Aunt Honoria blushes, and bans \"{ban.subject.name}\"{reason}."
 }
 
-fn Screen.delivery(edit self, title: Str, delivery: Delivery) {
+// Tells the player why a letter that arrived did less than they may have hoped.
+fn disappointment(sent: Delivery, post: Post) -> Text? {
+  if sent.inspection.verdict != :passed { return none }
+  for sentence in sent.inspection.page.sentences {
+    if not sentence.has_blot() { continue }
+    for subject in sentence.subjects() {
+      if post.code.meaning_of(subject) is none {
+        return "With a blot in its sentence, \"{subject.name}\" is left meaning only itself."
+      }
+    }
+  }
+
+  if sent.said.is_empty() and sent.learned.is_empty() {
+    "Evelyn takes this at face value."
+  } else {
+    none
+  }
+}
+
+fn Screen.delivery(edit self, title: Str, delivery: Delivery, remark: Text? = none) {
   @heading(title)
   @wrap("  ", delivery.inspection.page.text())
   if delivery.gloss is some(gloss) {
@@ -65,6 +84,7 @@ fn Screen.delivery(edit self, title: Str, delivery: Delivery) {
     notes.push("Between you two, \"{new.subject.name}\" now means {shouted(new.meaning)}.")
   }
 
+  if remark is some(text) { notes.push(text) }
   notes.append(delivery.inspection.findings.bans.map(ban_notice))
   if not notes.is_empty() { @gap() }
   for note in notes { @note(note) }
@@ -155,7 +175,11 @@ pub fn Screen.farewell() -> Screen {
 
 // `game` is as the round has left it.
 pub fn Screen.round(edit self, round: Round, game: Game) {
-  @delivery("Your letter, as it leaves her hands", round.sent)
+  @delivery(
+    "Your letter, as it leaves her hands",
+    round.sent,
+    disappointment(round.sent, game.post),
+  )
   if round.granted is some(wish) { @paragraph(narration.granted(wish)) }
   if round.reply is some(reply) { @delivery("Evelyn's reply", reply) }
   if round.entry is some(entry) { @entry(entry) }
