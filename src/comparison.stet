@@ -7,6 +7,7 @@ const likening_words = word_set("""
 
 const being_words = word_set("am are art is was were be m re s")  // The last three follow a '.
 const articles = word_set("a an my our your the")
+const leads_to_plain_talk = word_set("here there how where what which when why")
 const likers = word_set("i we they would should d")
 
 // Tells "you are like a turnip" from "I like turnips" and "would you like a turnip".
@@ -20,16 +21,24 @@ fn key_at(sentence: Sentence, at: Int) -> Str {
   if 0 <= at < sentence.words.size { sentence.words[at].key } else { "" }
 }
 
+// Finds "round as a turnip" and "you are my own dear turnip", but not "how is my turnip".
+fn links_to_subject(sentence: Sentence, at: Size) -> Bool {
+  link = key_at(sentence, at)
+  if link != "as" and not being_words.has(link) { return false }
+  if link != "as" and link != "be" and at == 0 { return false }  // It's a question.
+  if leads_to_plain_talk.has(key_at(sentence, at - 1)) { return false }
+
+  articles.has(key_at(sentence, at + 1))
+    and sentence.words[at + 2..].first_items(4).any(word => word.kind is :subject(_))
+}
+
 pub fn is_comparison(sentence: Sentence) -> Bool {
   if sentence.words.count(word => word.key == "as") >= 2 { return true }
   for at, word in sentence.words {
     if likening_words.has(word.key) { return true }
     if word.key == "like" and not is_verb_like(sentence, at) { return true }
 
-    // "Round as a turnip" is a simile, and "you are my turnip" is a metaphor.
-    is_link = word.key == "as" or being_words.has(word.key)
-    is_link_to_noun = is_link and articles.has(key_at(sentence, at + 1))
-    if is_link_to_noun and key_at(sentence, at - 1) is not "there" | "here" { return true }
+    if links_to_subject(sentence, at) { return true }
   }
 
   false
@@ -44,6 +53,7 @@ test "similes and metaphors are comparisons" {
     "My heart is an umbrella",
     "You are as good as muffins",
     "Round as a loaf",
+    "Be my own dear little goose",
     "Geese remind me of you",
     "Shall I compare thee to a hassock",
     "You are fairer than cabbages",
@@ -59,6 +69,10 @@ test "plain talk isn't" {
     "The hens are well",
     "I send eggs, as you asked",
     "There is a hole in my mitten",
+    "How is your turnip",
+    "Are the geese with you",
+    "The hen is a good layer, you know",
+    "The hen is a",
   )
   expect not is_comparison(letter.parse(typed).sentences[0])
 }
