@@ -59,6 +59,30 @@ pub fn Chaperone.permitted(self) -> List<Subject> {
   Subject.all.filter(subject => not @has_banned(subject))
 }
 
+// Whether `page` is `letter` with its banned and improper words inked out, and all the rest intact.
+pub spec fn is_struck(page: Letter, letter: Letter, aunt: Chaperone) -> Bool {
+  page.sentences.size == letter.sentences.size and every at, sentence in letter.sentences {
+    is_sentence_struck(page.sentences[at], sentence, aunt)
+  }
+}
+
+spec fn is_sentence_struck(shown: Sentence, sentence: Sentence, aunt: Chaperone) -> Bool {
+  shown.words.size == sentence.words.size and every at, word in sentence.words {
+    if word.kind is :improper or (word.kind is :subject(subject) and aunt.has_banned(subject)) {
+      shown.words[at].kind is :blot and shown.words[at].key == ""
+    } else {
+      shown.words[at] == word
+    }
+  }
+}
+
+pub spec fn forgets_nothing(before: Chaperone, after: Chaperone) -> Bool {
+  every subject: Subject {
+    after.suspicion_of(subject) >= before.suspicion_of(subject)
+      and if before.has_banned(subject) { after.has_banned(subject) }
+  }
+}
+
 fn Chaperone.objects_to(self, word: Word) -> Bool {
   match word.kind {
     :subject(subject) => @has_banned(subject)
@@ -68,6 +92,8 @@ fn Chaperone.objects_to(self, word: Word) -> Bool {
 }
 
 fn Chaperone.strike_sentence(self, sentence: Sentence) -> Sentence {
+  claim is_sentence_struck(result, sentence, self)
+
   Sentence {
     words: sentence.words.map(word => if @objects_to(word) { word.blotted() } else { word }),
   }
@@ -75,6 +101,8 @@ fn Chaperone.strike_sentence(self, sentence: Sentence) -> Sentence {
 
 // Inks out the banned subjects and the improper words.
 pub fn Chaperone.strike(self, letter: Letter) -> Letter {
+  claim is_struck(result, letter, self)
+
   Letter { ..letter, sentences: letter.sentences.map(each => @strike_sentence(each)) }
 }
 
@@ -96,6 +124,8 @@ fn Chaperone.charge(self, letter: Letter, subject: Subject) -> Charge? {
 // Each step down in a subject's standing casts doubt on its relatives, and so on in turn. That
 // ends, since a subject takes each step only once.
 fn Chaperone.spread(edit self, charges: [Charge]) -> List<Ban> {
+  claim forgets_nothing(old self, self)
+
   var doubts = Deque<Doubt>(), bans = List<Ban>()
   for charge in charges {
     doubts.push_back(Doubt { subject: charge.subject, points: charge.points, through: none })
@@ -140,6 +170,9 @@ fn verdict_on(letter: Letter) -> Verdict {
 
 // A word that this letter gets banned is struck from the next letter on.
 pub fn Chaperone.inspect(edit self, letter: Letter) -> Inspection {
+  claim is_struck(result.page, letter, old self)
+  claim forgets_nothing(old self, self)
+
   page = @strike(letter)
   verdict = verdict_on(letter)
   findings = if verdict == :returned { Findings { charges: [], bans: [] } } else { @judge(page) }

@@ -104,6 +104,14 @@ pub fn Word.subject(self) -> Subject? {
   if @kind is :subject(subject) { subject } else { none }
 }
 
+pub spec fn Sentence.mentions(self, subject: Subject) -> Bool {
+  any word in @words { word.kind == :subject(subject) }
+}
+
+pub spec fn Letter.mentions(self, subject: Subject) -> Bool {
+  any sentence in @sentences { sentence.mentions(subject) }
+}
+
 // Lists every mention, in order.
 pub fn Sentence.subjects(self) -> List<Subject> { @words.filter_map(word => word.subject()) }
 pub fn Letter.subjects(self) -> List<Subject> { @sentences.flat_map(each => each.subjects()) }

@@ -18,6 +18,14 @@ pub data Delivery {
 pub fn Post.new() -> Post { Post { aunt: Chaperone(), code: Code() } }
 
 pub fn Post.send(edit self, letter: Letter) -> Delivery {
+  // A banned word is struck, and nothing innocent is. No ban is lifted.
+  claim chaperone.is_struck(result.inspection.page, letter, old @aunt)
+  claim every subject: Subject {
+    if (old @aunt).has_banned(subject) { not result.inspection.page.mentions(subject) }
+  }
+
+  claim chaperone.forgets_nothing(old @aunt, @aunt)
+
   inspection = @aunt.inspect(letter)
   if inspection.verdict != :passed { return Delivery { inspection } }
 
