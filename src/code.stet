@@ -40,17 +40,46 @@ fn Code.compared_meaning(self, sentence: Sentence) -> Meaning? {
 // A sentence can give a meaning to the first of its subjects that has none. One with a blot in it
 // hasn't got through, since the blot could hide anything.
 pub fn Code.introduction(self, sentence: Sentence) -> StandIn? {
+  claim if result is some(new) { sentence.mentions(new.subject) and not sentence.has_blot() }
+
   if sentence.has_blot() { return none }
   mentioned = sentence.subjects()
   subject = try mentioned.first_where(each => @meaning_of(each) is none)
   StandIn { subject, meaning: try (hinted_meaning(sentence) else @compared_meaning(sentence)) }
 }
 
+// Whether `after` is what a reader who knew `before` knows from reading `page`.
+pub spec fn has_learned(before: Code, after: Code, page: [Sentence]) -> Bool {
+  keeps_meanings(before, after)
+    and (every subject: Subject {
+      if before.meaning_of(subject) is none and after.meaning_of(subject) is some(meaning) {
+        any sentence in page {
+          before.introduction(sentence) == StandIn { subject, meaning }
+        }
+      }
+    })
+    and every sentence in page {
+      if before.introduction(sentence) is some(new) { after.meaning_of(new.subject) is not none }
+    }
+}
+
+pub spec fn keeps_meanings(before: Code, after: Code) -> Bool {
+  every subject: Subject {
+    if before.meaning_of(subject) is some(meaning) { after.meaning_of(subject) == meaning }
+  }
+}
+
 // Returns the stand-ins that the letter introduces.
 pub fn Code.learn(edit self, letter: Letter) -> List<StandIn> {
-  offered = letter.sentences.filter_map(sentence => @introduction(sentence))
+  claim has_learned(old self, self, letter.sentences)
+
+  // The whole letter is read by the code that it arrived to.
+  before = self
   var learned = List<StandIn>()
-  for stand_in in offered {
+  for at, sentence in letter.sentences {
+    invariant has_learned(before, self, letter.sentences[..at])
+
+    stand_in = before.introduction(sentence) else continue
     if @meaning_of(stand_in.subject) is not none { continue }
     @meanings[Int(stand_in.subject)] = stand_in.meaning
     learned.push(stand_in)
@@ -61,13 +90,30 @@ pub fn Code.learn(edit self, letter: Letter) -> List<StandIn> {
 
 // What a letter says, with the first stand-in that it uses for each thing.
 pub fn Code.said_by(self, letter: Letter) -> List<StandIn> {
-  var said = List<StandIn>()
-  for subject in letter.subjects() {
-    meaning = @meaning_of(subject) else continue
-    if not said.any(each => each.meaning == meaning) { said.push(StandIn { subject, meaning }) }
+  claim every said in result {
+    letter.mentions(said.subject) and @meaning_of(said.subject) == said.meaning
   }
 
-  said
+  claim every subject: Subject {
+    if letter.mentions(subject) and @meaning_of(subject) is some(meaning) {
+      any said in result { said.meaning == meaning }
+    }
+  }
+
+  var found = List<StandIn>()
+  mentioned = letter.subjects()
+  for at, subject in mentioned {
+    invariant every earlier in mentioned[..at] {
+      if @meaning_of(earlier) is some(meant) {
+        any said in found { said.meaning == meant }
+      }
+    }
+
+    meaning = @meaning_of(subject) else continue
+    if not found.any(each => each.meaning == meaning) { found.push(StandIn { subject, meaning }) }
+  }
+
+  found
 }
 
 // Spells out the sentences that have stand-ins, with each one's meaning in capitals in its place.

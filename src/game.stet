@@ -1,5 +1,6 @@
 // A whole correspondence, a round at a time.
 import ./chaperone { Inspection }
+import ./code
 import ./courtship { Courtship, Wish }
 import ./diary { Diary, Entry }
 import ./letter
@@ -34,6 +35,9 @@ pub fn Game.ending(self) -> Ending? {
 }
 
 pub fn Game.play(edit self, typed: Str) -> Round {
+  claim chaperone.forgets_nothing(old @post.aunt, @post.aunt)
+  claim code.keeps_meanings(old @post.code, @post.code)
+
   sent = @post.send(letter.parse(typed))
   if sent.inspection.verdict == :returned {
     return Round { sent, granted: none, reply: none, entry: none }

@@ -26,6 +26,35 @@ pub fn Post.send(edit self, letter: Letter) -> Delivery {
 
   claim chaperone.forgets_nothing(old @aunt, @aunt)
 
+  // The code grows by the introductions that get through, and in no other way.
+  claim if result.inspection.verdict == :passed {
+    code.has_learned(old @code, @code, result.inspection.page.sentences)
+  } else {
+    @code == old @code and result.said.is_empty()
+  }
+
+  // No banned word gains a meaning, or says anything. Nor does one that's only now introduced.
+  claim every subject: Subject {
+    if (old @aunt).has_banned(subject) {
+      @code.meaning_of(subject) == (old @code).meaning_of(subject)
+    }
+  }
+
+  claim every said in result.said {
+    (old @code).meaning_of(said.subject) == said.meaning
+      and result.inspection.page.mentions(said.subject)
+      and not (old @aunt).has_banned(said.subject)
+  }
+
+  // A stand-in that's been introduced is always understood, if it gets through.
+  claim every subject: Subject {
+    if result.inspection.verdict == :passed
+        and result.inspection.page.mentions(subject)
+        and (old @code).meaning_of(subject) is some(meaning) {
+      any said in result.said { said.meaning == meaning }
+    }
+  }
+
   inspection = @aunt.inspect(letter)
   if inspection.verdict != :passed { return Delivery { inspection } }
 
@@ -34,6 +63,14 @@ pub fn Post.send(edit self, letter: Letter) -> Delivery {
   gloss: Text? = if said.is_empty() { none } else { @code.gloss(inspection.page) }
   learned = @code.learn(inspection.page)
   Delivery { inspection, said, gloss, learned }
+}
+
+// The chaperone does and thinks the same about a letter, whatever its words privately mean.
+pub fn is_judged_alike(aunt: Chaperone, letter: Letter, one: Code, other: Code) -> Bool {
+  claim result
+
+  var first = Post { aunt, code: one }, second = Post { aunt, code: other }
+  first.send(letter).inspection == second.send(letter).inspection and first.aunt == second.aunt
 }
 
 // The stand-ins for a meaning that can still be written.
