@@ -1,3 +1,4 @@
+import ./meanings { Meaning }
 import ./players { play_out }
 import ./subjects { Subject }
 
@@ -43,5 +44,52 @@ test "even the same letter over and over brings the game to an end" {
     before = total_suspicion(game)
     _ = game.play(typed)
     expect total_suspicion(game) > before
+  }
+}
+
+type Piece = one(Subject) | many(Subject) | cue(Meaning) | you_are_like | improper | full_stop
+
+fn Piece.text(self) -> Text {
+  match self {
+    :one(subject) => "{subject.name}'s"
+    :many(subject) => subject.plural.upper_ascii()
+    :cue(meaning) => meanings.cues(meaning)
+    :you_are_like => "you are like a"
+    :improper => "kisses"
+    :full_stop => "."
+  }
+}
+
+// Looks at the text itself, so it doesn't depend on how the game finds a word.
+fn shows_any(text: Str, banned: [Subject]) -> Bool {
+  words = text.lower_ascii().split_in(ascii_set_where(c => not c.is_letter()))
+  banned.any(subject => words.any(word => word == subject.name or word == subject.plural))
+}
+
+fn banned_in(game: Game) -> List<Subject> {
+  Subject.all.filter(subject => game.post.aunt.has_banned(subject))
+}
+
+test "in any game, a banned word is never shown again, and every round brings the end nearer" (
+  letters: List<List<Piece>>,
+) {
+  var game = Game()
+  for pieces in letters {
+    if game.ending() is not none { break }
+    before = game
+    round = game.play(pieces.map(piece => piece.text()).join(" "))
+    expect not shows_any(round.sent.inspection.page.text(), banned_in(before))
+    if round.sent.inspection.verdict == :returned {
+      expect game == before
+      continue
+    }
+
+    expect total_suspicion(game) > total_suspicion(before)
+    expect round.entry is some(entry) and not shows_any(entry.paragraphs.join(" "), banned_in(game))
+
+    reply = round.reply else continue
+    just_banned = round.sent.inspection.findings.bans.map(ban => ban.subject)
+    expect reply.inspection.verdict == :passed
+    expect not shows_any(reply.inspection.page.text(), banned_in(before) + just_banned)
   }
 }
