@@ -4,7 +4,7 @@ import ./letter { Letter, Sentence, Word }
 import ./subjects { Subject }
 
 // These are points of suspicion.
-const per_mention = 1
+const per_mention = 2
 const per_repeat = 1
 
 const improper_words_to_burn = 3
@@ -12,9 +12,9 @@ const improper_words_to_burn = 3
 // A subject has a standing from so many points on. Its relatives each get `spread` when it does.
 pub table Standing | from: Int | spread: Int {
   innocent         | 0         | 0
-  noticed          | 4         | 0
-  suspect          | 8         | 1
-  banned           | 12        | 2
+  noticed          | 5         | 0
+  suspect          | 10        | 1
+  banned           | 15        | 2
 }
 
 pub type Chaperone {

@@ -29,8 +29,8 @@ expect banning([:hen]).strike(parse("Then the hens, hence.")).text() == "Then th
 expect Chaperone().strike(parse("I love geese.")).text() == "I ████ geese."
 
 test "a word that's repeated costs more than its mentions" {
-  expect cost("A turnip.", :turnip) == 1
-  expect cost("A turnip. More turnips.", :turnip) == 3
+  expect cost("A turnip.", :turnip) == 2
+  expect cost("A turnip. More turnips.", :turnip) == 5
 
   var aunt = Chaperone()
   expect not aunt.peruse("A turnip.").charges[0].is_repeated
@@ -41,7 +41,7 @@ test "a word that's repeated costs more than its mentions" {
 
 test "a word that's used too often is banned, once" {
   var aunt = Chaperone()
-  for _ in 0..6 { expect aunt.peruse("A turnip.").bans.is_empty() }
+  for _ in 0..5 { expect aunt.peruse("A turnip.").bans.is_empty() }
   expect aunt.standing(:turnip) == :suspect
   expect aunt.peruse("A turnip.").bans.size == 1
   expect aunt.has_banned(:turnip)
@@ -49,30 +49,30 @@ test "a word that's used too often is banned, once" {
 }
 
 test "odd company costs more, but only in the same sentence" {
-  expect cost("A turnip and a parsnip.", :turnip) == 1
-  expect cost("A turnip and a curate.", :turnip) == 2
-  expect cost("I put a turnip to my lips.", :turnip) == 3
-  expect cost("You are like a turnip.", :turnip) == 3
-  expect cost("I kissed a turnip.", :turnip) == 4
-  expect cost("My heart is like a turnip.", :turnip) == 5
-  expect cost("Dear Evelyn, I have a turnip. My heart is full.", :turnip) == 1
+  expect cost("A turnip and a parsnip.", :turnip) == 2
+  expect cost("A turnip and a curate.", :turnip) == 3
+  expect cost("I put a turnip to my lips.", :turnip) == 4
+  expect cost("You are like a turnip.", :turnip) == 4
+  expect cost("I kissed a turnip.", :turnip) == 5
+  expect cost("My heart is like a turnip.", :turnip) == 6
+  expect cost("Dear Evelyn, I have a turnip. My heart is full.", :turnip) == 2
 }
 
 test "housekeeping halves the oddness" {
-  expect cost("My heart is like a boiled turnip.", :turnip) == 3
-  expect cost("I boiled a turnip for the curate.", :turnip) == 2
-  expect cost("I boiled a turnip.", :turnip) == 1
+  expect cost("My heart is like a boiled turnip.", :turnip) == 4
+  expect cost("I boiled a turnip for the curate.", :turnip) == 3
+  expect cost("I boiled a turnip.", :turnip) == 2
 }
 
 test "a banned word's blot is odd company for the next" {
   var aunt = banning([:hen])
   expect aunt.peruse("The hen laid an egg.").charges
-    == [Charge { subject: :egg, points: 4, is_repeated: false, oddities: [:blot] }]
+    == [Charge { subject: :egg, points: 5, is_repeated: false, oddities: [:blot] }]
 }
 
 test "suspicion spreads to related words, and no further than it should" {
   var aunt = Chaperone()
-  _ = aunt.peruse("Umbrella. ".repeat(5))
+  _ = aunt.peruse("Umbrella. ".repeat(4))
   expect aunt.standing(:umbrella) == :suspect
   expect aunt.suspicion_of(each(:cloud, :galosh)) == 1
 
@@ -84,7 +84,7 @@ test "suspicion spreads to related words, and no further than it should" {
 
 test "one ban can bring down a word that the letter never mentions, and that one another" {
   var aunt = Chaperone()
-  for subject in [Subject.umbrella, :galosh, :scarf] { aunt.suspicion[Int(subject)] = 11 }
+  for subject in [Subject.umbrella, :galosh, :scarf] { aunt.suspicion[Int(subject)] = 14 }
   expect aunt.peruse("An umbrella.").bans == [
     Ban { subject: :umbrella, through: none },
     Ban { subject: :galosh, through: :umbrella },

@@ -5,7 +5,7 @@ import ./recollections { euphemism, moods, reassurances }
 import ./subjects { Subject, Topic }
 
 const bans_per_mood = 4
-const incidents_per_entry = 3
+const incidents_per_entry = 5
 const days: List<Text> = ["Monday", "Tuesday", "Wednesday", "Thursday", "Friday", "Saturday"]
 
 pub data Entry { day: Text, paragraphs: List<Text> }

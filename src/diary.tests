@@ -53,6 +53,6 @@ test "a mood is recorded once, and the last when nothing is left" {
 
   entry = entry_after([wearing_out(Subject.all)])
   expect entry.ends_with("\"Oh, Albert.\"")
-  expect entry.contains("Nor can I face the ones with eyes, or")
+  expect entry.contains("Nor can I face wet places, or")
   expect not entry.contains("█")
 }

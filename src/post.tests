@@ -40,7 +40,7 @@ test "three improper words get a letter burned, but not forgotten" {
   var post = Post()
   expect post.write("Geese. Love, love.").inspection.verdict == :passed
   expect post.write("Turnips. Love, love, love.").inspection.verdict == :burned
-  expect post.aunt.suspicion_of(:turnip) == 1
+  expect post.aunt.suspicion_of(:turnip) == 2
 }
 
 test "a letter with no respectable subject comes back, and changes nothing" {
