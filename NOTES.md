@@ -12,3 +12,17 @@
 4. A stand-in never changes its meaning behind my back.
 5. The chaperone never forgets: her suspicion never falls, and no ban is lifted.
 6. Careful writing can win, and no game gets stuck short of an ending.
+
+## Other rules that a player would notice
+- A letter with no subject from the list is returned, and costs nothing.
+- Improper words, such as "love" and "kiss", are always struck. A letter with three of them is burned: Evelyn learns nothing from it, but the chaperone counts it.
+- A sentence ends at `.`, `!`, `?` or `;`, or at the comma after "Evelyn". Invisible and control characters are dropped.
+- A sentence introduces at most one stand-in: its first subject that has no meaning yet. Its last hint gives the meaning, and an endearment counts only if there's no other hint.
+- Evelyn takes a denial as a blind, so "You are not like a turnip" introduces the turnip.
+- A mention costs 2 points of suspicion, and 1 more if the word was already in this letter or in the one before. In each sentence, a blot adds 3, a warm word 2, a comparison 2 and another topic's subject 1. A housekeeping word halves those four, rounding up.
+- A subject is marked `?` at 5 points and `??` at 10, and is banned at 15. Its relatives get 1 point at `??` and 2 at the ban, which can ban them in turn. Relatives are the rest of its topic, and a few associations such as umbrella and galosh.
+- Evelyn has seven wishes, in order. A letter grants at most one, and has to say all of it.
+- Evelyn may use a word that the player's last letter got banned, and it's struck. From the next reply on, Evelyn offers a new word for a lost meaning that the current wish needs, one to a letter.
+- There are three endings: engaged, parted after the declaration, and parted before it.
+- The diary never names a banned subject.
+- The same letters always give the same game. The commands also work without their slash.
