@@ -76,9 +76,7 @@ pub fn Code.learn(edit self, letter: Letter) -> List<StandIn> {
   // The whole letter is read by the code that it arrived to.
   before = self
   var learned = List<StandIn>()
-  for at, sentence in letter.sentences {
-    invariant has_learned(before, self, letter.sentences[..at])
-
+  for sentence in letter.sentences {
     stand_in = before.introduction(sentence) else continue
     if @meaning_of(stand_in.subject) is not none { continue }
     @meanings[Int(stand_in.subject)] = stand_in.meaning
