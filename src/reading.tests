@@ -1,4 +1,5 @@
 // How Evelyn and Aunt Honoria read ordinary English, from the typed line to the diary.
+import sim
 import ./game { Game, Round }
 import ./meanings { Meaning }
 import ./subjects { Subject }
@@ -13,6 +14,33 @@ fn taught(typed: Str) -> List<(Subject, Meaning)> {
 }
 
 fn shown(typed: Str) -> Text { first_round(typed).sent.inspection.page.text() }
+
+// The suspicion that the letter itself earns.
+fn cost(typed: Str) -> Int {
+  first_round(typed).sent.inspection.findings.charges.sum(charge => charge.points)
+}
+
+// Evelyn and Aunt Honoria both have to see a hint, and a blot, on the far side of `middle`.
+fn expect_one_sentence(middle: Str) {
+  hinted = "Lips {middle} spoon."
+  expect taught(hinted) == [(:spoon, :kiss)]
+  expect cost(hinted) == 4
+
+  blotted = "I kiss {middle} spoon lips."
+  expect taught(blotted).is_empty()
+  expect cost(blotted) == 7
+}
+
+// Neither may let anything in `opening` color the sentence that follows it.
+fn expect_sentence_ends(opening: Str) {
+  plain = "{opening}the hens are well."
+  expect taught(plain).is_empty()
+  expect cost(plain) == 2
+
+  hinted = "{opening}I held a hen."
+  expect taught(hinted) == [(:hen, :embrace)]
+  expect cost(hinted) == 2
+}
 
 test "addressing Evelyn doesn't spoil an introduction" {
   expect taught("My heart, Evelyn, is like a cabbage.") == [(:cabbage, :love)]
@@ -41,3 +69,43 @@ test "a blot in a greeting doesn't spoil what follows" {
   expect shown(typed) == "My ███████ Evelyn, you are like a turnip."
   expect taught(typed) == [(:turnip, :darling)]
 }
+
+const pauses: List<Text> = [", ", ",", ": ", " - ", "-", "--", " – ", "—", " ― ", ",\" "]
+const openers: List<Text> = ["to", "oh", "hello", "my", "own", "very", "most", "and"]
+
+type WordCount = Int where 0 <= it <= 6
+
+// Words that could all stand before Evelyn's name in a greeting. At most one is improper, so that
+// the letter isn't burned.
+fn draw_greeting_words(count: WordCount) -> List<Text> {
+  endearments = meanings.cues(:darling).words().map(word => "{word}")
+  var words = List.filled_by(count, _ => sim.one_of(openers + endearments))
+  words.insert(Sim.below(count + 1), sim.one_of<Text>(["", "darling", "beloved", "kisses"]))
+  words.map(word => sim.one_of([word, word.upper_ascii(), "{word},"]))
+}
+
+test "any greeting is a sentence of its own" (count: WordCount) {
+  earlier = sim.one_of<Text>(["", "It is Monday. ", "Evelyn, "])
+  name = sim.one_of<Text>(["Evelyn", "EVELYN", "evelyn"])
+  greeting = "{draw_greeting_words(count).join(" ")} {name}{sim.one_of(pauses)}"
+  expect_sentence_ends(earlier + greeting)
+}
+
+test "addressing Evelyn in the middle never cuts a sentence" (count: WordCount) {
+  address = "{draw_greeting_words(count).join(" ")} Evelyn{sim.one_of(pauses)}"
+  if shown(address).contains("█") {
+    expect taught("You, {address} put a spoon to my lips.").is_empty()
+    expect cost("You, {address} put a spoon to my lips.") == 7
+  } else {
+    expect_one_sentence(address)
+  }
+}
+
+test "one other word, anywhere before the name, makes it no greeting" (count: WordCount) {
+  var words = draw_greeting_words(count)
+  words.insert(Sim.below(words.size + 1), sim.one_of<Text>(["you", "good", "I", "but"]))
+  typed = "{words.join(" ")} Evelyn{sim.one_of(pauses)}a hen."
+  expect first_round(typed).sent.inspection.page.sentences.size == 1
+}
+
+expect taught("Dear Evelyn's hen is well.") == [(:hen, :darling)]
