@@ -1,5 +1,6 @@
 // A letter as anyone can see it: words, in sentences. It holds no private meanings.
 import unicode
+import ./meanings
 import ./subjects { Subject }
 
 pub type Kind =
@@ -26,6 +27,8 @@ const improper_words = word_set("""
   adore adores adored passion passions desire desires longing longings tryst trysts
   marry marries married marriage marriages wedding weddings elope elopes eloped
   """)
+
+const greeting_words = word_set("to oh hello my own very most and")
 
 pub fn word_set(words: Str) -> Set<Text> { Set.of(words.words().map(word => "{word}")) }
 
@@ -57,9 +60,22 @@ fn legible(typed: Str) -> Text {
   unicode.nfkc(page)
 }
 
-// The comma in "Dear Evelyn," ends a sentence too, so that the greeting colors nothing after it.
-fn ends_sentence(word: Word, gap: Str) -> Bool {
-  gap.bytes.any(c => c is '.' | '!' | '?' | ';') or (word.key == sweetheart_key and gap.has(','))
+fn fits_greeting(word: Word) -> Bool {
+  word.kind is :improper or meanings.is_endearment(word.key) or greeting_words.has(word.key)
+}
+
+// Finds "My dear Evelyn", but not "My heart, Evelyn". Searching backward stops at the last
+// "Evelyn", so a long sentence isn't read again for each one.
+fn is_greeting(earlier: [Word], last: Word) -> Bool {
+  last.key == sweetheart_key and earlier.last_where(word => not fits_greeting(word)) is none
+}
+
+fn is_stop(c: Char) -> Bool { c is '.' | '!' | '?' | ';' }
+fn is_pause(c: Char) -> Bool { c is ',' | ':' or unicode.category(c) == :dash_punctuation }
+
+// A greeting is a sentence of its own, so that it colors nothing after it.
+fn ends_sentence(earlier: [Word], last: Word, gap: Str) -> Bool {
+  gap.chars.any(is_stop) or (is_greeting(earlier, last) and gap.chars.any(is_pause))
 }
 
 // A word is a run of letters, so "turnip's" and "turnip-like" both have a turnip in them.
@@ -69,7 +85,8 @@ pub fn parse(typed: Str) -> Letter {
   loop {
     (gap, from_word) = unicode.split_prefix_where(rest, c => not unicode.is_letter(c))
     (written, after) = unicode.split_prefix_where(from_word, unicode.is_letter)
-    if words.last() is some(last) and (written.is_empty() or ends_sentence(last, gap)) {
+    if words.last() is some(last)
+        and (written.is_empty() or ends_sentence(words[..words.size - 1], last, gap)) {
       sentences.push(Sentence { words: replace(edit words, []) })
     }
 

@@ -34,3 +34,5 @@ fn index_cues() -> Map<Text, Meaning> {
 
 // Takes a word in lower case.
 pub fn hinted_by(word: Str) -> Meaning? { meanings_by_cue.get(word) }
+
+pub fn is_endearment(word: Str) -> Bool { hinted_by(word) == :darling }

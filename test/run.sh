@@ -35,3 +35,7 @@ for phrase in 'My heart is like a turnip.' 'a hen is a dear egg as'; do
   { echo 'You are a hen.'; yes "$phrase" | head -n 40000 | tr '\n' ' '; } | "$PROGRAM" > out
   expect_text 'Aunt Honoria blushes'
 done
+
+# This sentence begins like a greeting, and then addresses Evelyn over and over.
+{ yes dear | head -n 100000; echo hen; yes Evelyn, | head -n 100000; } | tr '\n' ' ' | "$PROGRAM" > out
+expect_text '"hen" now means DARLING.'
