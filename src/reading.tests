@@ -109,3 +109,15 @@ test "one other word, anywhere before the name, makes it no greeting" (count: Wo
 }
 
 expect taught("Dear Evelyn's hen is well.") == [(:hen, :darling)]
+
+test "a title's period doesn't spoil an introduction" {
+  expect taught("I held Mrs. Tubb's umbrella all evening.") == [(:umbrella, :embrace)]
+  expect taught("My heart is like MR. Tubb's cabbage.") == [(:cabbage, :love)]
+  expect taught("I held it first. The umbrella is wet.").is_empty()
+}
+
+test "a title's period doesn't hide a blot" {
+  typed = "I kissed Mr. Tubb's dear turnip."
+  expect shown(typed) == "I ██████ Mr. Tubb's dear turnip."
+  expect taught(typed).is_empty()
+}
