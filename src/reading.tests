@@ -121,3 +121,27 @@ test "a title's period doesn't hide a blot" {
   expect shown(typed) == "I ██████ Mr. Tubb's dear turnip."
   expect taught(typed).is_empty()
 }
+
+const titles: List<Text> = ["mr", "mrs", "dr", "st", "rev"]
+
+fn draw_capitals(word: Str) -> Text {
+  word.chars.map(c => sim.one_of<Text>(["{c}", "{c}".upper_ascii()])).join("")
+}
+
+test "no run of titles cuts a sentence, in any capitals" (count: WordCount) {
+  run = List.filled_by(count + 1, _ => {
+    draw_capitals(sim.one_of(titles)) + sim.one_of<Text>([". ", ".", "., ", ". & "])
+  })
+
+  expect_one_sentence("{run.join("")}{sim.one_of<Text>(["Tubb's", "tubb", "Evelyn,"])}")
+}
+
+test "any other stop after a title ends the sentence" {
+  expect_sentence_ends(
+    "I dream of the {each(titles)}{each("!", "?", ";", ".!", ".;", "...", ").")} "
+  )
+}
+
+test "so does the period after what only looks like a title" {
+  expect_sentence_ends("I dream of the {each("first", "1st", "21ST", "revs", "street")}. ")
+}
