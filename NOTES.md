@@ -7,7 +7,7 @@
 4. A stand-in never changes its meaning behind my back.
 5. The chaperone never forgets: her suspicion never falls, and no ban is lifted.
 6. Careful writing can win, and no game gets stuck short of an ending.
-7. Addressing Evelyn in the middle of a sentence doesn't cut my sentence in two.
+7. Addressing Evelyn in the middle of a sentence, or giving somebody a title, doesn't cut my sentence in two.
 8. Evelyn and Aunt Honoria agree on where a sentence ends, and a sentence with a blot in it introduces nothing.
 
 ## Other rules that a player would notice
@@ -16,8 +16,9 @@
 - The letter that gets a word banned still carries it. The reply to that letter doesn't.
 - A letter with no subject from the list is returned, and costs nothing.
 - Improper words, such as "love" and "kiss", are always struck. A letter with three of them is burned: Evelyn learns nothing from it, but the chaperone counts it.
-- A sentence ends at `.`, `!`, `?` or `;`, and nowhere else but after a greeting. Invisible and control characters are dropped.
+- A sentence ends at `.`, `!`, `?` or `;`, or after a greeting. Invisible and control characters are dropped.
 - A comma, colon or dash after "Evelyn" ends a greeting. It's a greeting if every earlier word of its sentence is an endearment (a hint of DARLING), an improper word, or one of *to, oh, hello, my, own, very, most, and*. A hyphen counts as a dash.
+- The period directly after *Mr, Mrs, Dr, St* or *Rev*, in any capitals, doesn't end a sentence. A further stop does, and so does the period after a number such as "21st".
 - A sentence introduces at most one stand-in: its first subject that has no meaning yet. Its last hint gives the meaning, and an endearment counts only if there's no other hint.
 - Evelyn takes a denial as a blind, so "You are not like a turnip" introduces the turnip.
 - A mention costs 2 points of suspicion, and 1 more if the word was already in this letter or in the one before. In each sentence, a blot adds 3, a warm word 2, a comparison 2 and another topic's subject 1. A housekeeping word halves those four, rounding up.

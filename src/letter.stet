@@ -29,6 +29,7 @@ const improper_words = word_set("""
   """)
 
 const greeting_words = word_set("to oh hello my own very most and")
+const short_titles = word_set("mr mrs dr st rev")
 
 pub fn word_set(words: Str) -> Set<Text> { Set.of(words.words().map(word => "{word}")) }
 
@@ -70,11 +71,19 @@ fn is_greeting(earlier: [Word], last: Word) -> Bool {
   last.key == sweetheart_key and earlier.last_where(word => not fits_greeting(word)) is none
 }
 
+// The "st" of "21st" is a word too, but it isn't a saint.
+fn is_short_title(word: Word) -> Bool {
+  is_ordinal = word.key == "st" and word.gap.bytes.last() is some('0'..='9')
+  short_titles.has(word.key) and not is_ordinal
+}
+
 fn is_stop(c: Char) -> Bool { c is '.' | '!' | '?' | ';' }
 fn is_pause(c: Char) -> Bool { c is ',' | ':' or unicode.category(c) == :dash_punctuation }
 
-// A greeting is a sentence of its own, so that it colors nothing after it.
+// A title's own period ends nothing. A greeting is a sentence by itself, so that it colors nothing
+// after it.
 fn ends_sentence(earlier: [Word], last: Word, gap: Str) -> Bool {
+  if gap.strip_prefix(".") is some(rest) and is_short_title(last) { return rest.chars.any(is_stop) }
   gap.chars.any(is_stop) or (is_greeting(earlier, last) and gap.chars.any(is_pause))
 }
 
