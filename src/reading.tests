@@ -15,6 +15,12 @@ fn taught(typed: Str) -> List<(Subject, Meaning)> {
 
 fn shown(typed: Str) -> Text { first_round(typed).sent.inspection.page.text() }
 
+// The day's entry, which is on Evelyn's reply too.
+fn diary_on(typed: Str) -> Text {
+  entry = first_round(typed).entry else panic("the letter was returned")
+  entry.paragraphs.join(" ")
+}
+
 // The suspicion that the letter itself earns.
 fn cost(typed: Str) -> Int {
   first_round(typed).sent.inspection.findings.charges.sum(charge => charge.points)
@@ -144,4 +150,25 @@ test "any other stop after a title ends the sentence" {
 
 test "so does the period after what only looks like a title" {
   expect_sentence_ends("I dream of the {each("first", "1st", "21ST", "revs", "street")}. ")
+}
+
+test "following the screen's advice introduces a stand-in" {
+  expect taught("I am missing the kettle.") == [(:kettle, :longing)]
+  expect taught("I am sighing for a muffin.") == [(:muffin, :longing)]
+  expect taught("I keep dreaming of puddles.") == [(:puddle, :longing)]
+  expect taught("I have been hugging the umbrella.") == [(:umbrella, :embrace)]
+  expect taught("I met the goose.") == [(:goose, :tryst)]
+}
+
+test "the diary complains of a warm verb as it was written, and not of a quiet one" {
+  expect diary_on("I keep dreaming of puddles.").contains("\"dreaming\"")
+  expect not diary_on("I met the goose.").contains("\"met")
+}
+
+test "to long for something is a hint of longing" {
+  expect taught("I long for you as a parsnip longs for rain.") == [(:parsnip, :longing)]
+  expect taught("I long for the kettle.") == [(:kettle, :longing)]
+  expect taught("It was a long sermon.").is_empty()
+  expect shown("I am longing for the kettle.") == "I am ███████ for the kettle."
+  expect taught("I am longing for the kettle.").is_empty()
 }
