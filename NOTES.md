@@ -9,6 +9,7 @@
 6. Careful writing can win, and no game gets stuck short of an ending.
 7. Addressing Evelyn in the middle of a sentence, or giving somebody a title, doesn't cut my sentence in two.
 8. Evelyn and Aunt Honoria agree on where a sentence ends, and a sentence with a blot in it introduces nothing.
+9. Each hinting verb means the same, and costs the same, in every form.
 
 ## Other rules that a player would notice
 - The respectable subjects are a fixed list that the player is shown. Only those can be stand-ins, or come under suspicion.
@@ -20,6 +21,8 @@
 - A comma, colon or dash after "Evelyn" ends a greeting. It's a greeting if every earlier word of its sentence is an endearment (a hint of DARLING), an improper word, or one of *to, oh, hello, my, own, very, most, and*. A hyphen counts as a dash.
 - The period directly after *Mr, Mrs, Dr, St* or *Rev*, in any capitals, doesn't end a sentence. A further stop does, and so does the period after a number such as "21st".
 - A sentence introduces at most one stand-in: its first subject that has no meaning yet. Its last hint gives the meaning, and an endearment counts only if there's no other hint.
+- These verbs hint in their plain, -s, past and -ing forms: *miss, ache, yearn, pine, sigh* and *dream* at LONGING, *cherish* at LOVE, *peck* at KISS, *hug, clasp, squeeze, hold* and *wrap* at EMBRACE, *meet* at TRYST, and *vow* at WEDDING. All are warm but *peck, hold, wrap* and *meet*.
+- *Long, longs* or *longed* is a warm hint of LONGING if *for* follows it, with only spaces between. Otherwise it's an ordinary word, and "longing" is always improper.
 - Evelyn takes a denial as a blind, so "You are not like a turnip" introduces the turnip.
 - A mention costs 2 points of suspicion, and 1 more if the word was already in this letter or in the one before. In each sentence, a blot adds 3, a warm word 2, a comparison 2 and another topic's subject 1. A housekeeping word halves those four, rounding up.
 - A subject is marked `?` at 5 points and `??` at 10, and is banned at 15. Its relatives get 1 point at `??` and 2 at the ban, which can ban them in turn. Relatives are the rest of its topic, and a few associations such as umbrella and galosh.

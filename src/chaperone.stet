@@ -87,7 +87,7 @@ fn Chaperone.objects_to(self, word: Word) -> Bool {
   match word.kind {
     :subject(subject) => @has_banned(subject)
     :improper => true
-    :blot | :ordinary => false
+    :verb(_) | :blot | :ordinary => false
   }
 }
 

@@ -1,6 +1,6 @@
 // The sweethearts' private code: which respectable subject stands in for what.
 import ./comparison { is_comparison }
-import ./letter { Letter, Sentence, sweetheart_key, word_set }
+import ./letter { Letter, Sentence, Word, sweetheart_key, word_set }
 import ./meanings { Meaning }
 import ./subjects { Subject }
 
@@ -20,9 +20,13 @@ pub fn Code.stand_ins_for(self, meaning: Meaning) -> List<Subject> {
   Subject.all.filter(subject => @meaning_of(subject) == meaning)
 }
 
+fn hint_in(word: Word) -> Meaning? {
+  if word.kind is :verb(verb) { verb.meaning } else { meanings.hinted_by(word.key) }
+}
+
 // The stress falls on a sentence's last hint. Endearments are scattered too freely to outweigh any.
 fn hinted_meaning(sentence: Sentence) -> Meaning? {
-  hints = sentence.words.filter_map(word => meanings.hinted_by(word.key))
+  hints = sentence.words.filter_map(hint_in)
   if hints.last_where(hint => hint != :darling) is some(hint) { return hint }
   if hints.is_empty() { none } else { :darling }
 }

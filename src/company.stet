@@ -1,6 +1,6 @@
 // What the chaperone thinks odd to find in the same sentence as a respectable subject.
 import ./comparison { is_comparison }
-import ./letter { Sentence, word_set }
+import ./letter { Sentence, Word, word_set }
 import ./subjects { Subject }
 
 pub type Oddity =
@@ -9,12 +9,12 @@ pub type Oddity =
   | comparison
   | stray(Subject)  // a subject from another topic
 
+// These are besides the warm verbs in verbs.stet.
 const warm_words = word_set("""
-  heart hearts soul bosom breast devotion devoted cherish cherished fond fondly
-  lips lip mouth cheek cheeks arms waist hug hugs hugged clasp clasped squeeze squeezed
-  ache aches ached aching yearn yearns yearning pine pining sigh sighs sighed miss missed
-  dream dreams dreamed dreamt lonely sleepless midnight moonlight moonlit secret secretly alone
-  altar aisle vow vows bride groom veil forever husband wife
+  heart hearts soul bosom breast devotion devoted fond fondly
+  lips lip mouth cheek cheeks arms waist
+  lonely sleepless midnight moonlight moonlit secret secretly alone
+  altar aisle bride groom veil forever husband wife
   dear dearest sweet sweetest precious pet angel eyes smile beautiful lovely handsome
   tender tenderly tremble trembles trembling blush blushes pillow bed
   """)
@@ -35,13 +35,15 @@ pub fn Oddity.points(self) -> Int {
   }
 }
 
+fn is_warm(word: Word) -> Bool {
+  if word.kind is :verb(verb) { verb.is_warm } else { warm_words.has(word.key) }
+}
+
 // Lists each kind at most once, the gravest first.
 pub fn oddities(sentence: Sentence, subject: Subject) -> List<Oddity> {
   var found = List<Oddity>()
   if sentence.has_blot() { found.push(:blot) }
-  if sentence.words.first_where(word => warm_words.has(word.key)) is some(warm) {
-    found.push(:warmth(warm.key))
-  }
+  if sentence.words.first_where(is_warm) is some(warm) { found.push(:warmth(warm.key)) }
 
   if is_comparison(sentence) { found.push(:comparison) }
   if sentence.subjects().first_where(other => other.topic != subject.topic) is some(other) {

@@ -1,6 +1,7 @@
 import ./meanings { Meaning }
 import ./players { play_out }
 import ./subjects { Subject }
+import ./verbs { Verb }
 
 fn total_suspicion(game: Game) -> Int {
   Subject.all.sum(subject => game.post.aunt.suspicion_of(subject))
@@ -47,13 +48,21 @@ test "even the same letter over and over brings the game to an end" {
   }
 }
 
-type Piece = one(Subject) | many(Subject) | cue(Meaning) | you_are_like | improper | full_stop
+type Piece =
+  | one(Subject)
+  | many(Subject)
+  | cue(Meaning)
+  | verb(Verb)
+  | you_are_like
+  | improper
+  | full_stop
 
 fn Piece.text(self) -> Text {
   match self {
     :one(subject) => "{subject.name}'s"
     :many(subject) => subject.plural.upper_ascii()
     :cue(meaning) => meanings.cues(meaning)
+    :verb(verb) => "{verb.name} {verb.other_forms} for"
     :you_are_like => "you are like a"
     :improper => "kisses"
     :full_stop => "."

@@ -2,11 +2,13 @@
 import unicode
 import ./meanings
 import ./subjects { Subject }
+import ./verbs { Verb }
 
 pub type Kind =
   | subject(Subject)
-  | improper  // never fit for a letter, such as "kiss"
-  | blot      // inked out
+  | verb(Verb)  // one of those that hint at something
+  | improper    // never fit for a letter, such as "kiss"
+  | blot        // inked out
   | ordinary
 
 pub data Word {
@@ -33,12 +35,25 @@ const short_titles = word_set("mr mrs dr st rev")
 
 pub fn word_set(words: Str) -> Set<Text> { Set.of(words.words().map(word => "{word}")) }
 
-fn Word.new(gap: Str, written: Str) -> Word {
+// This is empty unless only spaces come before the word.
+fn leading_word(text: Str) -> Str {
+  unicode.split_prefix_where(text.trim_start(), unicode.is_letter).0
+}
+
+// Tells "I long for you" from "a long sermon".
+fn is_used_as_verb(verb: Verb, after: Str) -> Bool {
+  verb != :long or leading_word(after).equals_no_case_ascii("for")
+}
+
+// `after` is the rest of the letter.
+fn Word.new(gap: Str, written: Str, after: Str) -> Word {
   key = unicode.lower(written)
   kind: Kind = if subjects.named(key) is some(subject) {
     :subject(subject)
   } else if improper_words.has(key) {
     :improper
+  } else if verbs.named(key) is some(verb) and is_used_as_verb(verb, after) {
+    :verb(verb)
   } else {
     :ordinary
   }
@@ -100,7 +115,7 @@ pub fn parse(typed: Str) -> Letter {
     }
 
     if written.is_empty() { return Letter { sentences, ending: gap } }
-    words.push(Word(gap, written))
+    words.push(Word(gap, written, after))
     rest = after
   }
 }

@@ -10,15 +10,16 @@ pub table Meaning | singular: Str | plural: Str {
   wedding         | "wedding"     | "weddings"
 }
 
-// The chaperone finds most of these warm. Each row ends with a few that she overlooks.
+// The hints besides those in verbs.stet. The chaperone finds most of them warm, and any that she
+// overlooks come last in their row.
 pub table cues(meaning: Meaning) -> Str {
   :darling => "dear dearest sweet sweetest precious pet angel eyes smile beautiful lovely handsome face favorite"
-  :longing => "miss missed ache aches ached aching yearn yearns yearning pine pining sigh sighs sighed dream dreams dreamed dreamt lonely sleepless absence empty apart"
-  :love    => "heart hearts soul bosom breast devotion devoted cherish cherished fond fondly pulse beats ribs"
-  :kiss    => "lips lip mouth cheek cheeks mistletoe peck breath"
-  :embrace => "arms waist hug hugs hugged clasp clasped squeeze squeezed hold holds holding held wrap wrapped"
-  :tryst   => "midnight moonlight moonlit secret secretly alone meet meeting gate dusk orchard"
-  :wedding => "altar aisle vow vows bride groom veil forever husband wife ring finger banns rice"
+  :longing => "lonely sleepless absence empty apart"
+  :love    => "heart hearts soul bosom breast devotion devoted fond fondly pulse beats ribs"
+  :kiss    => "lips lip mouth cheek cheeks mistletoe breath"
+  :embrace => "arms waist"
+  :tryst   => "midnight moonlight moonlit secret secretly alone gate dusk orchard"
+  :wedding => "altar aisle bride groom veil forever husband wife ring finger banns rice"
 }
 
 const meanings_by_cue: Map<Text, Meaning> = index_cues()
