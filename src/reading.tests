@@ -222,3 +222,9 @@ test "any other \"long\" is an ordinary word" {
   expect taught(typed).is_empty()
   expect cost(typed) == 2
 }
+
+test "Miss Pratt isn't missed" {
+  expect taught("Miss Pratt has bought a hen.").is_empty()
+  expect not diary_on("Miss Pratt has bought a hen.").contains("\"miss")
+  expect taught(each("I MISS THE KETTLE.", "I miss Mrs. Tubb's kettle.")) == [(:kettle, :longing)]
+}
