@@ -228,3 +228,25 @@ test "Miss Pratt isn't missed" {
   expect not diary_on("Miss Pratt has bought a hen.").contains("\"miss")
   expect taught(each("I MISS THE KETTLE.", "I miss Mrs. Tubb's kettle.")) == [(:kettle, :longing)]
 }
+
+// A name may be a hint, a subject or an improper word, which is struck before the letter is judged.
+test "calling somebody Miss changes nothing for either reader" (count: WordCount) {
+  others: List<Text> = [
+    "I", "held", "miss", "dear", "you are like", "a kettle", "Evelyn,", "Mr.", "!",
+  ]
+  before = List.filled_by(count, _ => sim.one_of(others)).join(" ")
+  space = sim.one_of<Text>([" ", "  ", "\u{a0}"])
+  name = sim.one_of<Text>(["Pratt", "PRATT", "P", "Émilie", "Evelyn", "Heart", "Goose", "Darling"])
+  titled = "{before} with Miss{space}{name} and a hen."
+  untitled = "{before} with {name} and a hen."
+  expect taught(titled) == taught(untitled)
+  expect first_round(titled).sent.inspection.findings
+    == first_round(untitled).sent.inspection.findings
+}
+
+test "any other \"miss\" is the verb" {
+  phrase =
+    each("miss Pratt", "MISS Pratt", "Miss you", "Miss, Pratt", "Miss. Pratt", "Miss 2", "Miss")
+  expect taught("Hens {phrase}") == [(:hen, :longing)]
+  expect cost("Hens {phrase}") == 4
+}
