@@ -20,6 +20,7 @@
 - A sentence ends at `.`, `!`, `?` or `;`, or after a greeting. Invisible and control characters are dropped.
 - A comma, colon or dash after "Evelyn" ends a greeting. It's a greeting if every earlier word of its sentence is an endearment (a hint of DARLING), an improper word, or one of *to, oh, hello, my, own, very, most, and*. A hyphen counts as a dash.
 - The period directly after *Mr, Mrs, Dr, St* or *Rev*, in any capitals, doesn't end a sentence. A further stop does, and so does the period after a number such as "21st".
+- "Miss", written just so, is a title if a word with a capital follows it, with only spaces between. It's then neither a hint nor a warm word, even if the name is struck.
 - A sentence introduces at most one stand-in: its first subject that has no meaning yet. Its last hint gives the meaning, and an endearment counts only if there's no other hint.
 - These verbs hint in their plain, -s, past and -ing forms: *miss, ache, yearn, pine, sigh* and *dream* at LONGING, *cherish* at LOVE, *peck* at KISS, *hug, clasp, squeeze, hold* and *wrap* at EMBRACE, *meet* at TRYST, and *vow* at WEDDING. All are warm but *peck, hold, wrap* and *meet*.
 - *Long, longs* or *longed* is a warm hint of LONGING if *for* follows it, with only spaces between. Otherwise it's an ordinary word, and "longing" is always improper.

@@ -40,8 +40,11 @@ fn leading_word(text: Str) -> Str {
   unicode.split_prefix_where(text.trim_start(), unicode.is_letter).0
 }
 
-// Tells "I long for you" from "a long sermon".
-fn is_used_as_verb(verb: Verb, after: Str) -> Bool {
+fn is_capitalized(word: Str) -> Bool { word.chars.first() is some(c) and unicode.is_upper(c) }
+
+// Tells "I long for you" from "a long sermon", and "I miss you" from "Miss Pratt".
+fn is_used_as_verb(verb: Verb, written: Str, after: Str) -> Bool {
+  if written == "Miss" { return not is_capitalized(leading_word(after)) }
   verb != :long or leading_word(after).equals_no_case_ascii("for")
 }
 
@@ -52,7 +55,7 @@ fn Word.new(gap: Str, written: Str, after: Str) -> Word {
     :subject(subject)
   } else if improper_words.has(key) {
     :improper
-  } else if verbs.named(key) is some(verb) and is_used_as_verb(verb, after) {
+  } else if verbs.named(key) is some(verb) and is_used_as_verb(verb, written, after) {
     :verb(verb)
   } else {
     :ordinary
