@@ -102,3 +102,13 @@ test "in any game, a banned word is never shown again, and every round brings th
     expect not shows_any(reply.inspection.page.text(), banned_in(before) + just_banned)
   }
 }
+
+test "Evelyn's small talk isn't taken for a figure of speech" {
+  var game = Game()
+  mentioned = [Subject.hen, :kettle, :cloud, :hymn]
+  for subject in mentioned { _ = game.play("A {subject.name}.") }
+  expect mentioned.map(subject => game.post.aunt.suspicion_of(subject)) == [5, 5, 5, 5]
+
+  written = game.diary.entries.map(entry => entry.paragraphs.join(" ")).join(" ")
+  expect not written.contains(each("comparison", "figure of speech"))
+}
