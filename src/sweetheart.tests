@@ -75,6 +75,21 @@ test "small talk introduces nothing" {
   }
 }
 
+test "small talk costs just what a bare mention does, whatever lines come with it" {
+  line = each(phrasebook.small_talk)
+  is_repeat = each(false, true)
+  openings = (phrasebook.on_blots + phrasebook.on_ashes).join(" ")
+  for subject in Subject.all {
+    mention = letter.parse(subject.name)
+    var post = Post()
+    if is_repeat { _ = post.send(mention) }
+
+    var bare = copy post
+    talk = letter.parse("{openings} {fill(line, subject)} {phrasebook.closings.join(" ")}")
+    expect post.send(talk).inspection.findings == bare.send(mention).inspection.findings
+  }
+}
+
 test "Evelyn uses every line before repeating one" {
   var evelyn = Sweetheart()
   expect List.filled_by(4, _ => evelyn.choose(["a", "b", "c"])) == ["a", "b", "c", "a"]
