@@ -29,6 +29,7 @@
 - A subject is marked `?` at 5 points and `??` at 10, and is banned at 15. Its relatives get 1 point at `??` and 2 at the ban, which can ban them in turn. Relatives are the rest of its topic, and a few associations such as umbrella and galosh.
 - Evelyn has seven wishes, in order. A letter grants at most one, and has to say all of it.
 - Evelyn may use a word that the player's last letter got banned, and it's struck. From the next reply on, Evelyn offers a new word for a lost meaning that the current wish needs, one to a letter.
+- Evelyn's small talk costs only its mention and any repeat.
 - There are three endings: engaged, parted after the declaration, and parted before it.
 - The diary never names a banned subject.
 - The same letters always give the same game. The commands also work without their slash.

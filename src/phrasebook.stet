@@ -126,12 +126,12 @@ pub fn offers(meaning: Meaning) -> List<Text> {
   }
 }
 
-// For a subject that means only itself. These mustn't introduce it.
+// For a subject that means only itself. These mustn't introduce it, or put it in odd company.
 pub const small_talk: List<Text> = [
   "I have little to report about <many>, though I have looked into it twice.",
   "We have had <a> in the house since Monday. I trust that this is of interest.",
   "I have given the whole morning to <many>, and cannot find anything behind them.",
-  "They say it will be a good year for <many>. I wish somebody would say something else.",
+  "They promise us a good year for <many>. I wish somebody would say something else.",
   "Aunt has read me an article on the <one>. It had four parts.",
 ]
 
