@@ -1,5 +1,10 @@
 # Notes
 
+## Open questions
+- Should more words be allowed in a greeting? "Dear Miss Evelyn," and "Good morning, dear Evelyn," aren't greetings by the rule below, so their "dear" makes a subject in the words that follow mean DARLING.
+- Is every hint of DARLING an endearment? Here it is, even *eyes, smile* and *face*, so "My eyes, Evelyn, are like puddles" begins with a greeting, and introduces nothing.
+- Should the rules for comparisons look past Evelyn's name? They don't, so "You are, Evelyn, a turnip" isn't a comparison, while "Do you, Evelyn, like turnips?" is one, and makes turnip mean DARLING.
+
 ## Rules that must always hold
 1. A banned word never gets through in a later letter, mine or my sweetheart's, in the singular or the plural. No innocent word is struck with it.
 2. The chaperone judges only what's on the page. What we privately mean by a word makes no difference to her.

@@ -19,8 +19,10 @@ Evelyn takes the second as "How is my DARLING? I send you an enormous EMBRACE."
 - **A banned word** is struck from every later letter, in the singular and the plural.
 - `/help` gives advice, `/code` lists your stand-ins, `/diary` shows the diary so far, and `/quit` or the end of input stops. Nothing is saved.
 
+Hints and comparisons are found by fixed words and simple grammar, so other phrasings can be missed or misread. The screen tells you what Evelyn understood.
+
 ## What's proved
-These hold for every letter, yours or Evelyn's, once it has been split into words:
+These hold for every letter, yours or Evelyn's, once it has been split into words and sentences:
 - Every banned subject and improper word is replaced by a blot, and every other word is left as it was.
 - The chaperone treats a letter the same, and ends up thinking the same, whatever its words privately mean.
 - A word gains a meaning only from a sentence that mentions it and arrives without a blot, in a letter that she passes. A banned word gains none, and says nothing.
@@ -29,6 +31,8 @@ These hold for every letter, yours or Evelyn's, once it has been split into word
 
 ## What's only tested
 - Finding the subjects in what you type, with their plurals, capitals and possessives, and printing the blots.
+- Where a sentence ends: after a greeting, but not at a title, or where you address Evelyn in the middle.
+- That each hinting verb means and costs the same in every form, and that the title "Miss" isn't one.
 - Which sentences count as introductions, and of what.
 - How much suspicion a letter earns, and how it spreads.
 - Evelyn's replies, the diary and the screen.
