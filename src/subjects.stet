@@ -37,8 +37,25 @@ pub table Subject | plural: Str  | topic: Topic {
   feather         | "feathers"   | :poultry
 }
 
-// Takes a word in lower case. A careless plural, such as "gooses", doesn't slip past.
+// This goes by English spelling, so that a slip in the table's plurals breaks a proof.
+spec fn english_plural(noun: [u8]) -> [u8] {
+  if noun == "goose" { return "geese" }
+  if noun.last() == 'f' { return noun[..noun.size - 1] + "ves" }
+  if noun.last() == 'o' or noun.ends_with("sh") { noun + "es" } else { noun + "s" }
+}
+
+claim every subject: Subject { subject.plural == english_plural(subject.name) }
+
+// A careless plural, such as "gooses", doesn't slip past.
+pub spec fn Subject.is_spelled(self, word: [u8]) -> Bool {
+  word == @name or word == english_plural(@name) or word == @name + "s"
+}
+
+// Takes a word in lower case.
 pub fn named(word: Str) -> Subject? {
+  // Each subject is known by its singular and its plurals, and by no other word.
+  claim every subject: Subject { (result == subject) == subject.is_spelled(word) }
+
   for subject in Subject.all {
     if word == subject.plural or word.strip_prefix(subject.name) is some("" | "s") {
       return subject

@@ -1,0 +1,75 @@
+// What a ban does to the letters that follow it, from the typed line to the printed text.
+import ./game { Game }
+import ./subjects { Subject }
+
+// These are written out, so that they share nothing with the game's own table. Each row has the
+// singular, the plural and any careless plural.
+const spellings: List<Text> = [
+  "turnip turnips",
+  "parsnip parsnips",
+  "cabbage cabbages",
+  "potato potatoes potatos",
+  "umbrella umbrellas",
+  "puddle puddles",
+  "cloud clouds",
+  "barometer barometers",
+  "galosh galoshes galoshs",
+  "scarf scarves scarfs",
+  "button buttons",
+  "mitten mittens",
+  "kettle kettles",
+  "spoon spoons",
+  "muffin muffins",
+  "loaf loaves loafs",
+  "hymn hymns",
+  "sermon sermons",
+  "hassock hassocks",
+  "curate curates",
+  "goose geese gooses",
+  "hen hens",
+  "egg eggs",
+  "feather feathers",
+]
+
+expect spellings.size == Subject.all.size
+
+fn after_banning(word: Str) -> Game {
+  var game = Game()
+  _ = game.play("{word} ".repeat(6))
+  game
+}
+
+fn shown(take game: Game, typed: Str) -> Text { game.play(typed).sent.inspection.page.text() }
+
+fn blot(word: Str) -> Text { "█".repeat(word.size) }
+
+test "a ban on any form of a word strikes all its forms, and no other subject's" {
+  row = each(spellings)
+  forms = row.words().list()
+  everything = spellings.join(" ")
+  struck = everything.words().map(word => if forms.has(word) { blot(word) } else { "{word}" })
+  for form in forms {
+    game = after_banning(form)
+    expect shown(game, everything) == struck.join(" ")
+    expect shown(game, everything.upper_ascii()) == struck.join(" ").upper_ascii()
+  }
+}
+
+test "a word that only resembles a banned one is left alone" {
+  row = each(spellings)
+  game = after_banning(row)
+  for form in row.words() {
+    typed = "a{form} {form}y {form}ss {form[1..]} {form}{form}"
+    expect shown(game, typed) == typed
+  }
+}
+
+test "Evelyn writes each plural properly, and it's struck once my letter has got it banned" {
+  [singular, plural, ..] = each(spellings).words().map(word => "{word}") else panic("a short row")
+  var game = Game()
+  _ = game.play("My pulse: {singular}.")
+  mentions = each(1, 5)
+  reply = game.play("{singular} ".repeat(mentions)).reply else panic("Evelyn didn't reply")
+  written = if mentions == 1 { plural } else { blot(plural) }
+  expect reply.inspection.page.text().starts_with("I send you all my {written}, and")
+}
