@@ -132,16 +132,41 @@ pub fn Letter.text(self) -> Text {
   text + @ending
 }
 
-// One sentence with its own punctuation. The gap between two is divided at its last space.
+// Passes over a decimal point.
+fn find_stop(gap: Str) -> Size? {
+  for at, byte in gap.bytes {
+    if is_stop(Char(byte)) and gap.get(at + 1) is not some('0'..='9') { return at }
+  }
+
+  none
+}
+
+// Divides the gap between two sentences into the end of one and the start of the next. That's at
+// its last space, unless the next begins with a number.
+fn divide(gap: Str) -> (Str, Str) {
+  // Nothing is lost but one space.
+  claim gap == result.0 + " " + result.1 or (gap == result.0 and result.1 == "")
+
+  stop = find_stop(gap) else 0  // A greeting has none.
+  var cut = stop + (gap.bytes[stop..].find(' ') else return (gap, ""))
+  for at in cut..gap.size {
+    if gap[at].is_digit() { break }
+    if gap[at] == ' ' { cut = at }
+  }
+
+  (gap[..cut], gap[cut + 1..])
+}
+
+// One sentence with its own punctuation.
 pub fn Letter.sentence_text(self, at: Size) -> Text {
   var text = ""
   for position, word in @sentences[at].words {
-    gap = if position == 0 and at > 0 { word.gap.cut_last(' ').1 else "" } else { word.gap }
+    gap = if position == 0 and at > 0 { divide(word.gap).1 } else { word.gap }
     text.add("{gap}{word.written}")
   }
 
   next = @sentences.get(at + 1) else return text + @ending
-  text + next.words[0].gap.cut_last(' ').0
+  text + divide(next.words[0].gap).0
 }
 
 pub fn Word.subject(self) -> Subject? {

@@ -30,6 +30,13 @@ test "a sentence keeps its own punctuation" {
     == ["(One.)", "\"Two, two!\"", "Three.", "Four?"]
 }
 
+test "a sentence keeps its own numbers" {
+  first = each("It rains.", "I have 2.", "Come at 3.30!", "(I have 2. )", "Dear Evelyn -")
+  second = each("3 eggs.", "\"1,000 eggs.\"", "2.5 eggs.", "1 000 eggs.", "1st eggs.", "Eggs.")
+  letter = parse("{first} {second}")
+  expect List.filled_by(2, at => letter.sentence_text(at)) == [first, second]
+}
+
 test "a letter reads as it was written" (typed: Text) {
   expect parse(typed).text() == legible(typed).trim()
 }
