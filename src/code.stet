@@ -4,6 +4,8 @@ import ./letter { Letter, Sentence, Word, sweetheart_key, word_set }
 import ./meanings { Meaning }
 import ./subjects { Subject }
 
+part gloss
+
 pub data StandIn { subject: Subject, meaning: Meaning }
 
 pub type Code {
@@ -116,28 +118,4 @@ pub fn Code.said_by(self, letter: Letter) -> List<StandIn> {
   }
 
   found
-}
-
-// Spells out the sentences that have stand-ins, with each one's meaning in capitals in its place.
-pub fn Code.gloss(self, letter: Letter) -> Text {
-  var plain = letter
-  for edit sentence in plain.sentences {
-    for at in 0..sentence.words.size {
-      subject = sentence.words[at].subject() else continue
-      meaning = @meaning_of(subject) else continue
-      noun = if sentence.words[at].key == subject.name { meaning.singular } else { meaning.plural }
-      sentence.words[at].written = noun.upper_ascii()
-      if at > 0 and sentence.words[at - 1].key is "a" | "an" {
-        edit article = sentence.words[at - 1].written
-        article = article.first_chars(1) + subjects.article_for(noun)[1..]
-      }
-    }
-  }
-
-  var spelled_out = List<Text>()
-  for at, sentence in plain.sentences {
-    if sentence != letter.sentences[at] { spelled_out.push(plain.sentence_text(at)) }
-  }
-
-  spelled_out.join(" ")
 }

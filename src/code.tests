@@ -55,3 +55,19 @@ test "a stand-in keeps its first meaning" {
   expect taught(["My heart is a turnip.", "I put a turnip to my lips."]).is_empty()
   expect taught(["My heart is a turnip. I put a turnip to my lips."]) == [(:turnip, :love)]
 }
+
+fn glossed(introduction: Str, typed: Str) -> Text {
+  var code = Code()
+  _ = code.learn(parse(introduction))
+  code.gloss(parse(typed))
+}
+
+test glossed {
+  "Egg, dear", "An egg, eggs"               => "A DARLING, DARLINGS"
+  "Egg, lonely", "an egg, EGGS"             => "a LONGING, LONGINGS"
+  "Loaf, heart", "a Loaf, loaves"           => "a LOVE, LOVE"
+  "Goose, lips", "a goose, geese, gooses"   => "a KISS, KISSES, KISSES"
+  "Hen, arms", "a hen, a hens' day"         => "an EMBRACE, an EMBRACES' day"
+  "Hen, dusk", "a hen's egg, an egg's hens" => "a TRYST's egg, an egg's TRYSTS"
+  "Hen, veil", "(A hen!) An egg. Hens?"     => "(A WEDDING!) WEDDINGS?"
+}

@@ -18,7 +18,7 @@ pub data Word {
   kind: Kind,
 }
 
-pub data Sentence { words: List<Word> }
+pub data Sentence { words: List<Word> } where words.size > 0
 pub data Letter { sentences: List<Sentence>, ending: Text }
 
 pub const sweetheart_key = "evelyn"
@@ -157,16 +157,18 @@ fn divide(gap: Str) -> (Str, Str) {
   (gap[..cut], gap[cut + 1..])
 }
 
-// One sentence with its own punctuation.
-pub fn Letter.sentence_text(self, at: Size) -> Text {
-  var text = ""
-  for position, word in @sentences[at].words {
-    gap = if position == 0 and at > 0 { divide(word.gap).1 } else { word.gap }
-    text.add("{gap}{word.written}")
-  }
+// The spaces and punctuation before a word, leaving out those that end the previous sentence.
+pub fn Letter.gap_before(self, at: Size, position: Size) -> Str {
+  require at < @sentences.size, position < @sentences[at].words.size
 
-  next = @sentences.get(at + 1) else return text + @ending
-  text + divide(next.words[0].gap).0
+  gap = @sentences[at].words[position].gap
+  if position == 0 and at > 0 { divide(gap).1 } else { gap }
+}
+
+// The punctuation that ends a sentence.
+pub fn Letter.gap_after(self, at: Size) -> Str {
+  next = @sentences.get(at + 1) else return @ending
+  divide(next.words[0].gap).0
 }
 
 pub fn Word.subject(self) -> Subject? {

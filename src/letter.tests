@@ -1,5 +1,13 @@
 fn sentence_sizes(typed: Str) -> List<Int> { parse(typed).sentences.map(each => each.words.size) }
 
+fn Letter.sentence_text(self, at: Size) -> Text {
+  words = @sentences[at].words
+  List
+      .filled_by(words.size, position => @gap_before(at, position) + words[position].written)
+      .join("")
+    + @gap_after(at)
+}
+
 test "a subject is found however it's dressed" {
   typed = each(
     "TURNIPS",

@@ -55,6 +55,11 @@ pub fn Post.send(edit self, letter: Letter) -> Delivery {
     }
   }
 
+  // The player is shown the struck page, as read by the code that it arrived to, just when it says
+  // something.
+  claim (result.gloss is none) == result.said.is_empty()
+  claim if result.gloss is some(gloss) { gloss == (old @code).as_taken(result.inspection.page) }
+
   inspection = @aunt.inspect(letter)
   if inspection.verdict != :passed { return Delivery { inspection } }
 
