@@ -73,3 +73,18 @@ test "Evelyn writes each plural properly, and it's struck once my letter has got
   written = if mentions == 1 { plural } else { blot(plural) }
   expect reply.inspection.page.text().starts_with("I send you all my {written}, and")
 }
+
+test "a banned word is struck beside any kind of apostrophe or quote" {
+  mark = each("'", "’", "‘", "`", "′", "＇", "\u{2b9}", "\u{2bb}", "\u{2bc}", "\u{2c8}", "\u{2ee}")
+  expect shown(after_banning("hen"), "The hen{mark}s {mark}hens{mark}")
+    == "The ███{mark}s {mark}████{mark}".replace("＇", "'")
+}
+
+fn lined(text: Str, line: Str) -> Text { text.chars.map(c => "{c}{line}").join("") }
+
+test "underlining neither hides a banned word, nor finds one in an innocent word" {
+  line = each("\u{332}", "\u{333}", "\u{335}", "\u{336}")
+  game = after_banning("hen")
+  expect shown(game, lined("hens", line)) == "████"
+  expect shown(game, "{lined("t", line)}hen") == "then"
+}

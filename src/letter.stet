@@ -35,10 +35,11 @@ const short_titles = word_set("mr mrs dr st rev")
 
 pub fn word_set(words: Str) -> Set<Text> { Set.of(words.words().map(word => "{word}")) }
 
+// Unicode counts some apostrophes and accents as letters, such as the one in "henʼs".
+fn is_letter(c: Char) -> Bool { unicode.is_letter(c) and c is not '\u{2b9}'..='\u{2ff}' }
+
 // This is empty unless only spaces come before the word.
-fn leading_word(text: Str) -> Str {
-  unicode.split_prefix_where(text.trim_start(), unicode.is_letter).0
-}
+fn leading_word(text: Str) -> Str { unicode.split_prefix_where(text.trim_start(), is_letter).0 }
 
 fn is_capitalized(word: Str) -> Bool { word.chars.first() is some(c) and unicode.is_upper(c) }
 
@@ -64,6 +65,9 @@ fn Word.new(gap: Str, written: Str, after: Str) -> Word {
   Word { gap, written, key, kind }
 }
 
+// These draw a line under or through the character before them, and would cut a word in two.
+fn is_ruling(c: Char) -> Bool { c is '\u{332}'..='\u{336}' }
+
 // Leaves only what shows on a page, so that no invisible character can disguise a word, and no
 // control character reaches the terminal.
 fn legible(typed: Str) -> Text {
@@ -71,7 +75,7 @@ fn legible(typed: Str) -> Text {
   for c in typed.chars {
     if c.is_space() {
       page.push(' ')
-    } else if not c.is_unsafe_to_print() and not unicode.is_default_ignorable(c) {
+    } else if not (c.is_unsafe_to_print() or unicode.is_default_ignorable(c) or is_ruling(c)) {
       page.push_char(c)
     }
   }
@@ -110,8 +114,8 @@ pub fn parse(typed: Str) -> Letter {
   page = legible(typed)
   var sentences = List<Sentence>(), words = List<Word>(), rest = page.trim()
   loop {
-    (gap, from_word) = unicode.split_prefix_where(rest, c => not unicode.is_letter(c))
-    (written, after) = unicode.split_prefix_where(from_word, unicode.is_letter)
+    (gap, from_word) = unicode.split_prefix_where(rest, c => not is_letter(c))
+    (written, after) = unicode.split_prefix_where(from_word, is_letter)
     if words.last() is some(last)
         and (written.is_empty() or ends_sentence(words[..words.size - 1], last, gap)) {
       sentences.push(Sentence { words: replace(edit words, []) })
