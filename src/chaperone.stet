@@ -61,19 +61,28 @@ pub fn Chaperone.permitted(self) -> List<Subject> {
 
 // Whether `page` is `letter` with its banned and improper words inked out, and all the rest intact.
 pub spec fn is_struck(page: Letter, letter: Letter, aunt: Chaperone) -> Bool {
-  page.sentences.size == letter.sentences.size and every at, sentence in letter.sentences {
-    is_sentence_struck(page.sentences[at], sentence, aunt)
-  }
+  page.ending == letter.ending
+    and page.sentences.size == letter.sentences.size
+    and every at, sentence in letter.sentences {
+      is_sentence_struck(page.sentences[at], sentence, aunt)
+    }
 }
 
 spec fn is_sentence_struck(shown: Sentence, sentence: Sentence, aunt: Chaperone) -> Bool {
   shown.words.size == sentence.words.size and every at, word in sentence.words {
     if word.kind is :improper or (word.kind is :subject(subject) and aunt.has_banned(subject)) {
-      shown.words[at].kind is :blot and shown.words[at].key == ""
+      is_blot_for(shown.words[at], word)
     } else {
       shown.words[at] == word
     }
   }
+}
+
+spec fn is_blot_for(blot: Word, word: Word) -> Bool {
+  blot.kind is :blot
+    and blot.key == ""
+    and blot.gap == word.gap
+    and blot.written == "█".repeat(word.written.char_count())
 }
 
 pub spec fn forgets_nothing(before: Chaperone, after: Chaperone) -> Bool {

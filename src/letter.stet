@@ -11,12 +11,22 @@ pub type Kind =
   | blot        // inked out
   | ordinary
 
-pub data Word {
-  gap: Text,  // the spaces and punctuation that come before it
-  written: Text,
-  key: Text,  // in lower case, for looking it up
-  kind: Kind,
+pub type Word {
+  pub readonly gap: Text,  // the spaces and punctuation that come before it
+  pub readonly written: Text,
+  pub readonly key: Text,  // in lower case, for looking it up
+  pub readonly kind: Kind,
 }
+  // A word is what it looks like. A blot is only ink, and a subject is one just by its spelling.
+  claim if @kind is :blot {
+    is_ink(@written) and @key == ""
+  } else {
+    @key == unicode.lowered(@written)
+  }
+  claim every subject: Subject { (@kind == :subject(subject)) == subject.is_spelled(@key) }
+  claim (@kind is :improper) == (improper_words.has(@key) and @kind is not :subject(_))
+
+spec fn is_ink(text: Str) -> Bool { text == "█".repeat(text.size / "█".size) }
 
 pub data Sentence { words: List<Word> } where words.size > 0
 pub data Letter { sentences: List<Sentence>, ending: Text }
@@ -127,7 +137,16 @@ pub fn parse(typed: Str) -> Letter {
   }
 }
 
+spec fn spelled_out(words: [Word]) -> [u8] { words.flat_map(word => word.gap.bytes + word.written) }
+
+spec fn run_together(sentences: [Sentence]) -> [u8] {
+  sentences.flat_map(each => spelled_out(each.words))
+}
+
 pub fn Letter.text(self) -> Text {
+  // Each word is printed as it's written, after its gap, and nothing else is but the ending.
+  claim result == run_together(@sentences) + @ending
+
   var text = ""
   for sentence in @sentences {
     for word in sentence.words { text.add("{word.gap}{word.written}") }
@@ -185,6 +204,15 @@ pub spec fn Sentence.mentions(self, subject: Subject) -> Bool {
 
 pub spec fn Letter.mentions(self, subject: Subject) -> Bool {
   any sentence in @sentences { sentence.mentions(subject) }
+}
+
+// Whether the subject is printed, in any capitals. This looks at the text, and at no kind or key.
+pub spec fn Letter.shows(self, subject: Subject) -> Bool {
+  any sentence in @sentences {
+    any word in sentence.words {
+      not is_ink(word.written) and subject.is_spelled(unicode.lowered(word.written))
+    }
+  }
 }
 
 // Lists every mention, in order.

@@ -21,7 +21,9 @@ pub fn Post.send(edit self, letter: Letter) -> Delivery {
   // A banned word is struck, and nothing innocent is. No ban is lifted.
   claim chaperone.is_struck(result.inspection.page, letter, old @aunt)
   claim every subject: Subject {
-    if (old @aunt).has_banned(subject) { not result.inspection.page.mentions(subject) }
+    if (old @aunt).has_banned(subject) {
+      not result.inspection.page.mentions(subject) and not result.inspection.page.shows(subject)
+    }
   }
 
   claim chaperone.forgets_nothing(old @aunt, @aunt)
