@@ -119,13 +119,66 @@ fn ends_sentence(earlier: [Word], last: Word, gap: Str) -> Bool {
   gap.chars.any(is_stop) or (is_greeting(earlier, last) and gap.chars.any(is_pause))
 }
 
+spec fn is_run(text: Str, of_letters: Bool) -> Bool {
+  every c in text.chars { is_letter(c) == of_letters }
+}
+
+spec fn starts_with_letter(text: Str) -> Bool { text.chars.first() is some(c) and is_letter(c) }
+
+// Only a letter's first word can have no gap.
+spec fn are_whole(words: [Word], is_first_sentence: Bool) -> Bool {
+  every at, word in words {
+    is_run(word.gap, false)
+      and is_run(word.written, true)
+      and word.written != ""
+      and (word.gap != "" or (is_first_sentence and at == 0))
+  }
+}
+
+// No word is cut in two, joined to another or hidden in a gap.
+pub spec fn Letter.has_whole_words(self) -> Bool {
+  is_run(@ending, false) and every at, sentence in @sentences { are_whole(sentence.words, at == 0) }
+}
+
+// Splits off all the letters that the text starts with, or all the other characters.
+inline fn split_run(text: Str, of_letters: Bool) -> (Str, Str) {
+  claim text == result.0 + result.1
+  claim is_run(result.0, of_letters)
+  claim result.1 == "" or starts_with_letter(result.1) != of_letters
+
+  var size = 0
+  for c in text.chars {
+    invariant size + _rest.size == text.size
+      and text.is_boundary(size)
+      and text.bytes[size..] == _rest
+    invariant is_run(text[..size], of_letters)
+
+    if is_letter(c) != of_letters { break }
+    prove text.bytes[..size + c.utf8_size()]
+      == text.bytes[..size] + text.bytes[size..size + c.utf8_size()]
+    prove utf8_chars(text.bytes[size..size + c.utf8_size()]) == [Int(c)]
+    proof utf8_chars_join(text.bytes[..size], text.bytes[size..size + c.utf8_size()])
+    size += c.utf8_size()
+  }
+
+  (text[..size], text[size..])
+}
+
 // A word is a run of letters, so "turnip's" and "turnip-like" both have a turnip in them.
-pub fn parse(typed: Str) -> Letter {
-  page = legible(typed)
-  var sentences = List<Sentence>(), words = List<Word>(), rest = page.trim()
+fn split_sentences(page: Str) -> Letter {
+  // Nothing is lost, moved or added.
+  claim run_together(result.sentences) + result.ending == page
+  claim result.has_whole_words()
+
+  var sentences = List<Sentence>(), words = List<Word>(), rest = page
   loop {
-    (gap, from_word) = unicode.split_prefix_where(rest, c => not is_letter(c))
-    (written, after) = unicode.split_prefix_where(from_word, is_letter)
+    invariant run_together(sentences) + spelled_out(words) + rest == page
+    invariant every at, sentence in sentences { are_whole(sentence.words, at == 0) }
+    invariant are_whole(words, sentences.is_empty())
+    invariant if words.is_empty() { sentences.is_empty() } else { not starts_with_letter(rest) }
+
+    (gap, from_word) = split_run(rest, of_letters: false)
+    (written, after) = split_run(from_word, of_letters: true)
     if words.last() is some(last)
         and (written.is_empty() or ends_sentence(words[..words.size - 1], last, gap)) {
       sentences.push(Sentence { words: replace(edit words, []) })
@@ -135,6 +188,13 @@ pub fn parse(typed: Str) -> Letter {
     words.push(Word(gap, written, after))
     rest = after
   }
+}
+
+pub fn parse(typed: Str) -> Letter {
+  claim run_together(result.sentences) + result.ending == legible(typed).trim()
+  claim result.has_whole_words()
+
+  split_sentences(legible(typed).trim())
 }
 
 spec fn spelled_out(words: [Word]) -> [u8] { words.flat_map(word => word.gap.bytes + word.written) }
