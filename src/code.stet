@@ -4,7 +4,7 @@ import ./letter { Letter, Sentence, Word, sweetheart_key, word_set }
 import ./meanings { Meaning }
 import ./subjects { Subject }
 
-part gloss
+part gloss, learning_rules
 
 pub data StandIn { subject: Subject, meaning: Meaning }
 
@@ -28,56 +28,60 @@ fn hint_in(word: Word) -> Meaning? {
 
 // The stress falls on a sentence's last hint. Endearments are scattered too freely to outweigh any.
 fn hinted_meaning(sentence: Sentence) -> Meaning? {
-  hints = sentence.words.filter_map(hint_in)
-  if hints.last_where(hint => hint != :darling) is some(hint) { return hint }
-  if hints.is_empty() { none } else { :darling }
+  claim (result is not none) == has_hint(sentence)
+  claim every meaning: Meaning { (result == meaning) == hints_at(sentence, meaning) }
+
+  var endearment: Meaning? = none
+  for word in reverse sentence.words {
+    hint = hint_in(word) else continue
+    if hint != :darling { return hint }
+    endearment = hint
+  }
+
+  endearment
 }
 
 // A comparison needs no hint. It can liken a new word to an old stand-in, or to the reader.
 fn Code.compared_meaning(self, sentence: Sentence) -> Meaning? {
+  claim every meaning: Meaning { (result == meaning) == @likens_to(sentence, meaning) }
+
   if not is_comparison(sentence) { return none }
-  for subject in sentence.subjects() {
-    if @meaning_of(subject) is some(meaning) { return meaning }
+  for word in sentence.words {
+    if word.kind is :subject(subject) and @meaning_of(subject) is some(meaning) { return meaning }
   }
 
   if sentence.words.any(word => second_person.has(word.key)) { :darling } else { none }
+}
+
+fn Code.first_new_subject(self, sentence: Sentence) -> Subject? {
+  claim every subject: Subject { (result == subject) == @is_first_new(sentence, subject) }
+
+  for word in sentence.words {
+    if word.kind is :subject(subject) and @meaning_of(subject) is none { return subject }
+  }
+
+  none
 }
 
 // A sentence can give a meaning to the first of its subjects that has none. One with a blot in it
 // hasn't got through, since the blot could hide anything.
 pub fn Code.introduction(self, sentence: Sentence) -> StandIn? {
   claim if result is some(new) { sentence.mentions(new.subject) and not sentence.has_blot() }
+  claim every subject: Subject {
+    every meaning: Meaning {
+      (result == StandIn { subject, meaning }) == @introduces(sentence, subject, meaning)
+    }
+  }
 
   if sentence.has_blot() { return none }
-  mentioned = sentence.subjects()
-  subject = try mentioned.first_where(each => @meaning_of(each) is none)
+  subject = try @first_new_subject(sentence)
   StandIn { subject, meaning: try (hinted_meaning(sentence) else @compared_meaning(sentence)) }
-}
-
-// Whether `after` is what a reader who knew `before` knows from reading `page`.
-pub spec fn has_learned(before: Code, after: Code, page: [Sentence]) -> Bool {
-  keeps_meanings(before, after)
-    and (every subject: Subject {
-      if before.meaning_of(subject) is none and after.meaning_of(subject) is some(meaning) {
-        any sentence in page {
-          before.introduction(sentence) == StandIn { subject, meaning }
-        }
-      }
-    })
-    and every sentence in page {
-      if before.introduction(sentence) is some(new) { after.meaning_of(new.subject) is not none }
-    }
-}
-
-pub spec fn keeps_meanings(before: Code, after: Code) -> Bool {
-  every subject: Subject {
-    if before.meaning_of(subject) is some(meaning) { after.meaning_of(subject) == meaning }
-  }
 }
 
 // Returns the stand-ins that the letter introduces.
 pub fn Code.learn(edit self, letter: Letter) -> List<StandIn> {
   claim has_learned(old self, self, letter.sentences)
+  claim are_new(result, old self, self)
 
   // The whole letter is read by the code that it arrived to.
   before = self

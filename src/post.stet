@@ -35,6 +35,9 @@ pub fn Post.send(edit self, letter: Letter) -> Delivery {
     @code == old @code and result.said.is_empty()
   }
 
+  // The player is told of every new stand-in, and of no other.
+  claim code.are_new(result.learned, old @code, @code)
+
   // No banned word gains a meaning, or says anything. Nor does one that's only now introduced.
   claim every subject: Subject {
     if (old @aunt).has_banned(subject) {

@@ -1,0 +1,87 @@
+// The rules for introducing a stand-in, as NOTES.md and README.md give them, for the claims. They
+// share only the vocabulary and `is_comparison` with the code that they judge. Keep it so.
+part of code
+
+// Whether this is the sentence's first subject that has no meaning yet.
+spec fn Code.is_first_new(self, sentence: Sentence, subject: Subject) -> Bool {
+  @meaning_of(subject) is none and any at, word in sentence.words {
+    word.kind == :subject(subject) and every earlier in 0..at {
+      if sentence.words[earlier].kind is :subject(other) { @meaning_of(other) is not none }
+    }
+  }
+}
+
+// The last hint counts, but an endearment counts only if there's no other hint.
+spec fn hints_at(sentence: Sentence, meaning: Meaning) -> Bool {
+  any at, word in sentence.words {
+    hint_in(word) == meaning and every other_at, other in sentence.words {
+      if other_at > at or meaning == :darling { hint_in(other) is none | some(:darling) }
+    }
+  }
+}
+
+// Whether the sentence's first stand-in has this meaning.
+spec fn Code.passes_on(self, sentence: Sentence, meaning: Meaning) -> Bool {
+  any at, word in sentence.words {
+    word.kind is :subject(subject) and @meaning_of(subject) == meaning and every earlier in 0..at {
+      if sentence.words[earlier].kind is :subject(other) { @meaning_of(other) is none }
+    }
+  }
+}
+
+// A comparison is to the reader only if the sentence has no stand-in.
+spec fn Code.likens_to(self, sentence: Sentence, meaning: Meaning) -> Bool {
+  if not is_comparison(sentence) { return false }
+  if @speaks_in(sentence) { return @passes_on(sentence, meaning) }
+  meaning == :darling and any word in sentence.words { second_person.has(word.key) }
+}
+
+spec fn has_hint(sentence: Sentence) -> Bool {
+  any word in sentence.words { hint_in(word) is not none }
+}
+
+spec fn Code.introduces(self, sentence: Sentence, subject: Subject, meaning: Meaning) -> Bool {
+  opaque
+  (every word in sentence.words { word.kind is not :blot })
+    and @is_first_new(sentence, subject)
+    and if has_hint(sentence) { hints_at(sentence, meaning) } else { @likens_to(sentence, meaning) }
+}
+
+// Whether `after` is what a reader who knew `before` knows from reading `page`. Each new meaning
+// is from its word's first introduction, and no word that's introduced is left without one.
+pub spec fn has_learned(before: Code, after: Code, page: [Sentence]) -> Bool {
+  keeps_meanings(before, after) and every subject: Subject {
+    if before.meaning_of(subject) is none {
+      if after.meaning_of(subject) is some(meaning) {
+        any at, sentence in page {
+          before.introduces(sentence, subject, meaning) and before.passes_over(page[..at], subject)
+        }
+      } else {
+        before.passes_over(page, subject)
+      }
+    }
+  }
+}
+
+spec fn Code.passes_over(self, page: [Sentence], subject: Subject) -> Bool {
+  every sentence in page {
+    every meaning: Meaning { not @introduces(sentence, subject, meaning) }
+  }
+}
+
+pub spec fn keeps_meanings(before: Code, after: Code) -> Bool {
+  every subject: Subject {
+    if before.meaning_of(subject) is some(meaning) { after.meaning_of(subject) == meaning }
+  }
+}
+
+// Whether these are just the stand-ins that `after` has and `before` hasn't.
+pub spec fn are_new(learned: [StandIn], before: Code, after: Code) -> Bool {
+  (every new in learned {
+    before.meaning_of(new.subject) is none and after.meaning_of(new.subject) == new.meaning
+  })
+    and every subject: Subject {
+      after.meaning_of(subject) == before.meaning_of(subject)
+        or any new in learned { new.subject == subject }
+    }
+}
