@@ -92,6 +92,28 @@ pub spec fn forgets_nothing(before: Chaperone, after: Chaperone) -> Bool {
   }
 }
 
+// Whether these are just the subjects that `after` has banned and `before` hasn't.
+pub spec fn are_new_bans(bans: [Ban], before: Chaperone, after: Chaperone) -> Bool {
+  every subject: Subject {
+    announces(bans, subject) == (after.has_banned(subject) and not before.has_banned(subject))
+  }
+}
+
+pub spec fn announces(bans: [Ban], subject: Subject) -> Bool {
+  any ban in bans { ban.subject == subject }
+}
+
+// She stops a letter only for having no subject, or for three improper words.
+pub spec fn deserves(letter: Letter, verdict: Verdict) -> Bool {
+  has_subject = any subject: Subject { letter.mentions(subject) }
+  improper = letter.sentences.sum(each => each.words.count(word => word.kind is :improper))
+  match verdict {
+    :returned => not has_subject
+    :burned => has_subject and improper >= 3
+    :passed => has_subject and improper < 3
+  }
+}
+
 fn Chaperone.objects_to(self, word: Word) -> Bool {
   match word.kind {
     :subject(subject) => @has_banned(subject)
@@ -134,6 +156,7 @@ fn Chaperone.charge(self, letter: Letter, subject: Subject) -> Charge? {
 // ends, since a subject takes each step only once.
 fn Chaperone.spread(edit self, charges: [Charge]) -> List<Ban> {
   claim forgets_nothing(old self, self)
+  claim are_new_bans(result, old self, self)
 
   var doubts = Deque<Doubt>(), bans = List<Ban>()
   for charge in charges {
@@ -141,15 +164,18 @@ fn Chaperone.spread(edit self, charges: [Charge]) -> List<Ban> {
   }
 
   while doubts.pop_front() is some(doubt) {
+    invariant forgets_nothing(old self, self)
+    invariant are_new_bans(bans, old self, self)
+
     before = @suspicion_of(doubt.subject)
     after = before + doubt.points
     @suspicion[Int(doubt.subject)] = after
+    if before < Standing.banned.from <= after {
+      bans.push(Ban { subject: doubt.subject, through: doubt.through })
+    }
+
     for standing in Standing.all {
       if not (before < standing.from <= after) { continue }
-      if standing == :banned {
-        bans.push(Ban { subject: doubt.subject, through: doubt.through })
-      }
-
       for relative in doubt.subject.relatives() {
         doubts.push_back(Doubt {
           subject: relative,
@@ -172,6 +198,8 @@ fn Chaperone.judge(edit self, letter: Letter) -> Findings {
 }
 
 fn verdict_on(letter: Letter) -> Verdict {
+  claim deserves(letter, result)
+
   if letter.subjects().is_empty() { return :returned }
   improper = letter.sentences.sum(each => each.words.count(word => word.kind is :improper))
   if improper >= improper_words_to_burn { :burned } else { :passed }
@@ -181,6 +209,9 @@ fn verdict_on(letter: Letter) -> Verdict {
 pub fn Chaperone.inspect(edit self, letter: Letter) -> Inspection {
   claim is_struck(result.page, letter, old self)
   claim forgets_nothing(old self, self)
+  claim are_new_bans(result.findings.bans, old self, self)
+  claim deserves(letter, result.verdict)
+  claim if result.verdict == :returned { self == old self }
 
   page = @strike(letter)
   verdict = verdict_on(letter)

@@ -28,6 +28,12 @@ pub fn Post.send(edit self, letter: Letter) -> Delivery {
 
   claim chaperone.forgets_nothing(old @aunt, @aunt)
 
+  // Every new ban is announced. A letter is stopped only for cause, and one that's returned is
+  // free.
+  claim chaperone.are_new_bans(result.inspection.findings.bans, old @aunt, @aunt)
+  claim chaperone.deserves(letter, result.inspection.verdict)
+  claim if result.inspection.verdict == :returned { self == old self }
+
   // The code grows by the introductions that get through, and in no other way.
   claim if result.inspection.verdict == :passed {
     code.has_learned(old @code, @code, result.inspection.page.sentences)
