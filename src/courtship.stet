@@ -34,6 +34,13 @@ pub fn Courtship.wanted(self) -> List<Meaning> { @wish()?.meanings() else [] }
 
 // Returns the wish that a letter has granted by saying these things.
 pub fn Courtship.hear(edit self, said: [Meaning]) -> Wish? {
+  claim every wish: Wish {
+    (result == wish)
+      == (Int(wish) == old @granted and every meaning in wish.meanings() { said.has(meaning) })
+  }
+
+  claim @granted == old @granted + if result is none { 0 } else { 1 }
+
   wish = try @wish()
   if not wish.meanings().all(meaning => said.has(meaning)) { return none }
   @granted += 1
@@ -48,4 +55,16 @@ test "wishes are granted in order, one to a letter, and only in full" {
   expect courtship.hear([:love]) is none
   expect courtship.hear([:darling]) is none
   expect courtship.hear([:darling, :love]) == :declaration
+}
+
+test "each wish asks for its own meanings" {
+  expect Wish.all.map(wish => wish.meanings().map(meaning => "{meaning.name}").join(" ")) == [
+    "darling",
+    "longing",
+    "love darling",
+    "kiss longing",
+    "embrace kiss",
+    "tryst embrace longing",
+    "wedding love darling",
+  ]
 }

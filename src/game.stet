@@ -4,7 +4,9 @@ import ./code
 import ./courtship { Courtship, Wish }
 import ./diary { Diary, Entry }
 import ./letter
+import ./meanings { Meaning }
 import ./post { Delivery, Post }
+import ./subjects { Subject }
 import ./sweetheart { Sweetheart }
 
 pub type Game {
@@ -29,14 +31,92 @@ pub fn Game.new() -> Game {
 
 // This is none while there's something left to mention.
 pub fn Game.ending(self) -> Ending? {
+  claim (result is not none) == every subject: Subject { @post.aunt.has_banned(subject) }
+  claim if result is some(ending) {
+    (ending == :engaged) == (@courtship.granted >= 7)
+      and (ending == :unspoken) == (@courtship.granted < 3)
+  }
+
   if not @post.aunt.permitted().is_empty() { return none }
   if @courtship.wish() is none { return :engaged }
   if @courtship.granted > Int(Wish.declaration) { :unfinished } else { :unspoken }
 }
 
+spec fn is_banned_after(sent: Delivery, before: Post, subject: Subject) -> Bool {
+  before.aunt.has_banned(subject) or chaperone.announces(sent.inspection.findings.bans, subject)
+}
+
+spec fn teaches(inspection: Inspection, before: Post, after: Post) -> Bool {
+  if inspection.verdict != :passed { return after.code == before.code }
+  code.has_learned(before.code, after.code, inspection.page.sentences)
+}
+
+// Whether a letter arrives with a permitted word on its page that already had this meaning.
+spec fn gets_across(inspection: Inspection, before: Post, meaning: Meaning) -> Bool {
+  inspection.verdict == :passed and any subject: Subject {
+    inspection.page.mentions(subject)
+      and before.code.meaning_of(subject) == meaning
+      and not before.aunt.has_banned(subject)
+  }
+}
+
 pub fn Game.play(edit self, typed: Str) -> Round {
   claim chaperone.forgets_nothing(old @post.aunt, @post.aunt)
   claim code.keeps_meanings(old @post.code, @post.code)
+
+  // My letter loses its banned and improper words, and no others.
+  claim chaperone.is_struck(result.sent.inspection.page, letter.parse(typed), old @post.aunt)
+  claim every subject: Subject {
+    if (old @post.aunt).has_banned(subject) { not result.sent.inspection.page.shows(subject) }
+  }
+
+  // So does the reply, in which the words that my letter has just had banned are struck too.
+  claim if result.reply is some(reply) {
+    any Sweetheart.reply(_, _, _, between) returned draft {
+      chaperone.are_new_bans(result.sent.inspection.findings.bans, old @post.aunt, between.aunt)
+        and chaperone.is_struck(reply.inspection.page, draft, between.aunt)
+    }
+  }
+
+  claim every subject: Subject {
+    if result.reply is some(reply) and is_banned_after(result.sent, old @post, subject) {
+      not reply.inspection.page.shows(subject)
+    }
+  }
+
+  // Evelyn answers any letter that isn't returned, while there's something to mention.
+  claim chaperone.deserves(letter.parse(typed), result.sent.inspection.verdict)
+  claim (result.reply is none)
+    == (result.sent.inspection.verdict == :returned
+      or every subject: Subject { is_banned_after(result.sent, old @post, subject) })
+
+  // The code grows only by what gets through in my letter, and then in the reply.
+  claim if result.reply is some(reply) {
+    any Sweetheart.reply(_, _, _, between) returned _ {
+      teaches(result.sent.inspection, old @post, between)
+        and teaches(reply.inspection, between, @post)
+    }
+  } else {
+    teaches(result.sent.inspection, old @post, @post)
+  }
+
+  claim if result.sent.gloss is some(gloss) {
+    gloss == (old @post.code).as_taken(result.sent.inspection.page)
+  }
+
+  // The chaperone sees no letter that the player doesn't.
+  claim Post.send.calls.size == if result.reply is none { 1 } else { 2 }
+
+  // The current wish is granted if my letter says all of it, and the courtship advances in no other
+  // way.
+  claim every wish: Wish {
+    (result.granted == wish)
+      == (Int(wish) == old @courtship.granted and every meaning in wish.meanings() {
+        gets_across(result.sent.inspection, old @post, meaning)
+      })
+  }
+
+  claim @courtship.granted == old @courtship.granted + if result.granted is none { 0 } else { 1 }
 
   sent = @post.send(letter.parse(typed))
   if sent.inspection.verdict == :returned {

@@ -33,6 +33,18 @@ test "one letter can ruin everything, and gets no reply" {
   expect game.ending() == :unspoken
 }
 
+test "a wish is granted only by a stand-in that was introduced earlier, and gets through" {
+  var game = Game()
+  expect game.play("You are a hen. How is my hen?").granted is none
+  expect game.courtship.granted == 0  // Evelyn's own use of it grants nothing.
+
+  var burned = copy game, banned = copy game
+  expect burned.play("Hen. Kiss, kiss, kiss.").granted is none
+  _ = banned.play("Hen, hen, hen. Kiss, kiss, kiss.")
+  expect banned.play("How is my hen?").granted is none
+  expect game.play("How is my hen?").granted == :pet_name
+}
+
 test "a returned letter gets no reply" {
   var game = Game()
   expect game.play("How do you do?").reply is none
