@@ -92,6 +92,10 @@ pub spec fn forgets_nothing(before: Chaperone, after: Chaperone) -> Bool {
   }
 }
 
+pub spec fn suspects_more(before: Chaperone, after: Chaperone, subject: Subject) -> Bool {
+  after.suspicion_of(subject) > before.suspicion_of(subject)
+}
+
 // Whether these are just the subjects that `after` has banned and `before` hasn't.
 pub spec fn are_new_bans(bans: [Ban], before: Chaperone, after: Chaperone) -> Bool {
   every subject: Subject {
@@ -138,6 +142,10 @@ pub fn Chaperone.strike(self, letter: Letter) -> Letter {
 }
 
 fn Chaperone.charge(self, letter: Letter, subject: Subject) -> Charge? {
+  claim if letter.mentions(subject) {
+    result is some(charge) and charge.subject == subject and charge.points > 0
+  }
+
   mentions = letter.subjects().count(each => each == subject)
   if mentions == 0 { return none }
 
@@ -157,6 +165,11 @@ fn Chaperone.charge(self, letter: Letter, subject: Subject) -> Charge? {
 fn Chaperone.spread(edit self, charges: [Charge]) -> List<Ban> {
   claim forgets_nothing(old self, self)
   claim are_new_bans(result, old self, self)
+  claim every charge in charges {
+    if charge.points > 0 { suspects_more(old self, self, charge.subject) }
+  }
+
+  claim terminates
 
   var doubts = Deque<Doubt>(), bans = List<Ban>()
   for charge in charges {
@@ -166,6 +179,14 @@ fn Chaperone.spread(edit self, charges: [Charge]) -> List<Ban> {
   while doubts.pop_front() is some(doubt) {
     invariant forgets_nothing(old self, self)
     invariant are_new_bans(bans, old self, self)
+    invariant every charge in charges {
+      charge.points == 0
+        or suspects_more(old self, self, charge.subject)
+        or doubts.items()
+          .has(Doubt { subject: charge.subject, points: charge.points, through: none })
+    }
+
+    decreases (@suspicion.sum(points => max(Standing.banned.from - points, 0)), doubts.size)
 
     before = @suspicion_of(doubt.subject)
     after = before + doubt.points
@@ -210,6 +231,10 @@ pub fn Chaperone.inspect(edit self, letter: Letter) -> Inspection {
   claim is_struck(result.page, letter, old self)
   claim forgets_nothing(old self, self)
   claim are_new_bans(result.findings.bans, old self, self)
+  claim every subject: Subject {
+    if result.page.mentions(subject) { suspects_more(old self, self, subject) }
+  }
+
   claim deserves(letter, result.verdict)
   claim if result.verdict == :returned { self == old self }
 

@@ -61,6 +61,7 @@ spec fn gets_across(inspection: Inspection, before: Post, meaning: Meaning) -> B
 }
 
 pub fn Game.play(edit self, typed: Str) -> Round {
+  claim terminates
   claim chaperone.forgets_nothing(old @post.aunt, @post.aunt)
   claim code.keeps_meanings(old @post.code, @post.code)
 

@@ -28,6 +28,13 @@ pub fn Post.send(edit self, letter: Letter) -> Delivery {
 
   claim chaperone.forgets_nothing(old @aunt, @aunt)
 
+  // No subject gets through for nothing, so each can be written only so often.
+  claim every subject: Subject {
+    if result.inspection.page.mentions(subject) {
+      chaperone.suspects_more(old @aunt, @aunt, subject)
+    }
+  }
+
   // Every new ban is announced. A letter is stopped only for cause, and one that's returned is
   // free.
   claim chaperone.are_new_bans(result.inspection.findings.bans, old @aunt, @aunt)
