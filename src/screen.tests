@@ -1,0 +1,114 @@
+// The proofs stop at a Round. These check that the screen shows just what's in one.
+import sim
+
+fn squeezed(text: Str) -> Text { text.words().list().join(" ") }
+
+// All that's between this heading and the next, on one line.
+fn Screen.section(self, title: Str) -> Text? {
+  start = try @lines.find_where(line => line.starts_with("── {title}"))
+  rest = @lines[start + 1..]
+  squeezed(rest[..rest.find_where(line => line.starts_with("── ")) else rest.size].join(" "))
+}
+
+fn account_of(delivery: Delivery, remark: Text? = none) -> Text {
+  var text = delivery.inspection.page.text()
+  if delivery.gloss is some(gloss) { text.add(" That is: {gloss}") }
+  text.add(match delivery.inspection.verdict {
+    :passed => ""
+    :returned => " * Returned: it mentions nothing on Aunt Honoria's list of subjects."
+    :burned => " * Aunt Honoria carries this one to the fire with the tongs."
+  })
+
+  for new in delivery.learned {
+    text.add(
+      " * Between you two, \"{new.subject.name}\" now means {new.meaning.name.upper_ascii()}."
+    )
+  }
+
+  if remark is some(note) { text.add(" * {note}") }
+  for ban in delivery.inspection.findings.bans {
+    text.add(" * Aunt Honoria blushes, and bans \"{ban.subject.name}\"")
+    text.add(
+      if ban.through is some(other) { ", for being too near \"{other.name}\"." } else { "." }
+    )
+  }
+
+  text
+}
+
+fn table_of(aunt: Chaperone) -> Text {
+  var text = ""
+  for at, subject in Subject.all {
+    if at % 4 == 0 { text.add("{subject.topic.title} ") }
+    marks = aunt.suspicion_of(subject) / 5
+    text.add(
+      if marks < 3 { subject.name + "?".repeat(marks) } else { "█".repeat(subject.name.size) }
+    )
+    text.add(" ")
+  }
+
+  squeezed(text)
+}
+
+fn draw_letter() -> Text {
+  phrases: List<Text> = ["you are like", "my heart", "I miss", "lips", "kiss", ".", ".", ".", "3"]
+  List
+    .filled_by(Sim.below(20), _ => {
+      subject = sim.one_of(Subject.all)
+      sim.one_of(phrases + ["a {subject.name}", "{subject.name}'s", subject.plural.upper_ascii()])
+    })
+    .join(" ")
+}
+
+type Rounds = Int where 1 <= it <= 20
+
+test "each letter is shown as it was delivered, and each subject as it stands" (rounds: Rounds) {
+  var game = Game()
+  for _ in 0..rounds {
+    round = game.play(draw_letter())
+    var screen = Screen()
+    screen.round(round, game)
+
+    var mine = account_of(round.sent, disappointment(round.sent, game.post))
+    if round.granted is some(wish) { mine.add(" {narration.granted(wish)}") }
+    expect screen.section("Your letter") == squeezed(mine)
+    expect screen.section("Evelyn's reply") == round.reply.map(reply => squeezed(account_of(reply)))
+
+    if game.ending() is not none { break }
+    left = Subject.all.count(subject => game.post.aunt.suspicion_of(subject) < 15)
+    prompt = if game.courtship.wish() is some(wish) {
+      "Evelyn hopes {wish.hope}"
+    } else {
+      "You are engaged."
+    }
+
+    expect screen.section("Left to mention: {left} of 24") is some(shown)
+      and shown.starts_with("{table_of(game.post.aunt)} {prompt}")
+  }
+}
+
+fn remark_on(typed: Str) -> Text? {
+  var game = Game()
+  _ = game.play("You are a hen.")
+  sent = game.play(typed).sent
+  disappointment(sent, game.post)
+}
+
+test remark_on {
+  "An egg."                   => "Evelyn takes this at face value."
+  "A hen. Kiss an egg."       => "With a blot in its sentence, \"egg\" is left meaning only itself."
+  "A hen."                    => none
+  "Kiss a hen. An egg."       => none
+  "I miss an egg."            => none
+  "An egg. Kiss, kiss, kiss." => none
+}
+
+test "the code lists a meaning's own stand-ins, until they're banned" {
+  var game = Game()
+  _ = game.play("You are a hen. You are a spoon. I held a cloud.")
+  _ = game.play("Hen, hen, hen, hen.")
+  var screen = Screen()
+  screen.code(game.post)
+  expect screen.lines.filter(line => not line.contains("needs a word"))[2..]
+    == ["  DARLING  spoon?", "  EMBRACE  cloud?"]
+}
