@@ -45,6 +45,17 @@ test "a wish is granted only by a stand-in that was introduced earlier, and gets
   expect game.play("How is my hen?").granted == :pet_name
 }
 
+test "Evelyn replaces a word that the current wish needs, and the diary notices the reply" {
+  var game = Game()
+  _ = game.play("You are a hen. " + "Hen! ".repeat(6))
+  round = game.play("Hen?")
+  expect round.reply is some(reply)
+    and reply.learned.map(new => (new.subject, new.meaning)) == [(:turnip, :darling)]
+  expect round.entry is some(entry)
+    and entry.paragraphs[0].contains("\"sweet\" in the same sentence as turnips")
+  expect game.play("My turnip!").granted == :pet_name
+}
+
 test "a returned letter gets no reply" {
   var game = Game()
   expect game.play("How do you do?").reply is none

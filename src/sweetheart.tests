@@ -17,6 +17,12 @@ test "Evelyn picks up any stand-in, and answers in kind" {
   }
 }
 
+test "Evelyn answers every stand-in in a letter, and welcomes every new one" {
+  reply =
+    reply_to(["You are a hen. I held a cloud.", "A hen. A cloud. I met a spoon. I miss hymns."])
+  expect reply.said.map(said => said.subject) == [:hen, :cloud, :spoon, :hymn]
+}
+
 test "a word that was never introduced is taken at face value" {
   reply = reply_to(["I send you a thousand turnips."])
   expect reply.inspection.page.subjects() == [:turnip]
@@ -55,6 +61,19 @@ test "Evelyn offers a new word for a wanted meaning, once the old one's ban is k
   expect reply_to(["You are a turnip.", ban, "Turnip?"], [:kiss, :darling]).learned
       .map(new => (new.subject, new.meaning))
     == [(:umbrella, :darling)]
+}
+
+test "Evelyn doesn't offer a word that already means something else" {
+  others = Subject.all.filter(subject => subject != :turnip)
+  taken = others.map(subject => "I held {subject.plural}.").join(" ")
+  reply = reply_to(["You are a turnip. {taken}", "Turnip! ".repeat(7), "Turnip?"], [:darling])
+  expect reply.inspection.page.text().contains("I have little to report about umbrellas")
+}
+
+test "Evelyn finds the last subject that's left, even though it's a stand-in" {
+  others = Subject.all.filter(subject => subject != :turnip)
+  ruin = others.map(subject => "{subject.plural}. ".repeat(6)).join("")
+  expect reply_to(["I held a turnip.", ruin, "Hens."]).inspection.page.subjects() == [:turnip]
 }
 
 test "every offer introduces what it's meant to" {
