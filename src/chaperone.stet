@@ -177,8 +177,10 @@ fn Chaperone.spread(edit self, charges: [Charge]) -> List<Ban> {
   }
 
   while doubts.pop_front() is some(doubt) {
-    invariant forgets_nothing(old self, self)
-    invariant are_new_bans(bans, old self, self)
+    // Suspicion has only risen, and each ban so far is on the list.
+    invariant forgets_nothing(old self, self) and are_new_bans(bans, old self, self)
+
+    // Each charge has been counted, or is still waiting.
     invariant every charge in charges {
       charge.points == 0
         or suspects_more(old self, self, charge.subject)

@@ -124,7 +124,14 @@ pub fn Game.play(edit self, typed: Str) -> Round {
     return Round { sent, granted: none, reply: none, entry: none }
   }
 
-  granted = @courtship.hear(sent.said.map(said => said.meaning))
+  heard = sent.said.map(said => said.meaning)
+
+  // This ties what Evelyn hears to the page.
+  prove every meaning: Meaning {
+    heard.has(meaning) == gets_across(sent.inspection, old @post, meaning)
+  }
+
+  granted = @courtship.hear(heard)
   var reply: Delivery? = none, inspections: List<Inspection> = [sent.inspection]
   if @ending() is none {
     delivery = @post.send(@evelyn.reply(sent, @courtship.wanted(), @post))
