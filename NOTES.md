@@ -16,6 +16,7 @@
 7. Addressing Evelyn in the middle of a sentence, or giving somebody a title, doesn't cut my sentence in two.
 8. Evelyn and Aunt Honoria agree on where a sentence ends, and a sentence with a blot in it introduces nothing.
 9. Each hinting verb means the same, and costs the same, in every form.
+10. A wish is granted only by stand-ins that got through, and the screen shows just what Evelyn understood.
 
 ## Other rules that a player would notice
 - The respectable subjects are a fixed list that the player is shown. Only those can be stand-ins, or come under suspicion.
@@ -34,6 +35,7 @@
 - Evelyn takes a denial as a blind, so "You are not like a turnip" introduces the turnip.
 - A mention costs 2 points of suspicion, and 1 more if the word was already in this letter or in the one before. In each sentence, a blot adds 3, a warm word 2, a comparison 2 and another topic's subject 1. A housekeeping word halves those four, rounding up.
 - A subject is marked `?` at 5 points and `??` at 10, and is banned at 15. Its relatives get 1 point at `??` and 2 at the ban, which can ban them in turn. Relatives are the rest of its topic, and a few associations such as umbrella and galosh.
+- In the "That is:" text, a number that begins a sentence goes with that sentence.
 - Evelyn has seven wishes, in order. A letter grants at most one, and has to say all of it.
 - Evelyn may use a word that the player's last letter got banned, and it's struck. From the next reply on, Evelyn offers a new word for a lost meaning that the current wish needs, one to a letter.
 - Evelyn's small talk costs only its mention and any repeat.

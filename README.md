@@ -22,18 +22,37 @@ Evelyn takes the second as "How is my DARLING? I send you an enormous EMBRACE."
 Hints and comparisons are found by fixed words and simple grammar, so other phrasings can be missed or misread. The screen tells you what Evelyn understood.
 
 ## What's proved
-These hold for every letter, yours or Evelyn's, once it has been split into words and sentences:
-- Every banned subject and improper word is replaced by a blot, and every other word is left as it was.
-- The chaperone treats a letter the same, and ends up thinking the same, whatever its words privately mean.
-- A word gains a meaning only from a sentence that mentions it and arrives without a blot, in a letter that she passes. A banned word gains none, and says nothing.
-- A stand-in says nothing before or in the letter that introduces it. After that it's understood whenever it gets through, and its meaning never changes.
-- Her suspicion never falls, and no ban is lifted.
+These hold for every letter, yours or Evelyn's.
 
-## What's only tested
-- Finding the subjects in what you type, with their plurals, capitals and possessives, and printing the blots.
-- Where a sentence ends: after a greeting, but not at a title, or where you address Evelyn in the middle.
+**Striking**
+- A letter is split into whole words, and nothing legible is lost. A word is a subject just if, in lower case, it's that subject's singular, its English plural, or its singular with an *s*.
+- Every banned subject and improper word is printed as one █ for each of its characters. Every other word, and all the punctuation, is left as it was.
+- A word that your letter gets banned is already struck from the reply.
+
+**The chaperone**
+- She treats a letter the same, and ends up thinking the same, whatever its words privately mean.
+- She returns a letter just if it has no subject, which changes neither her mind nor your code. Otherwise she burns it just if it has three or more improper words.
+- Her suspicion never falls, and it rises for each subject that's left on the page. No ban is lifted, and the bans that a letter reports are just the new ones.
+
+**Stand-ins**
+- A sentence with no blot introduces its first subject that has no meaning, if it has a meaning to give. That's its last hint, where an endearment counts only if there's no other. With no hint, a comparison gives the meaning of the sentence's first stand-in, or else DARLING if it speaks of *you*.
+- A word gains a meaning from its first introduction in a letter that she passes, always, and in no other way. That's reported, and the meaning never changes. A banned word gains none, and says nothing.
+- A stand-in says nothing before or in the letter that introduces it. After that it's understood whenever it gets through.
+- There's a "That is:" text just when a letter says something. It has the sentences with stand-ins, in order, and no others. Each stand-in is replaced by its meaning, in the singular or the plural, and an *a* or *an* before it is made to fit. No other word changes, so blots stay blots.
+
+**A round**
+- The current wish is granted just if your letter is passed, and has a permitted stand-in from an earlier letter for each of its meanings. Nothing else advances the courtship.
+- Evelyn answers every letter that isn't returned, while a subject is left.
+- The game has an ending just when every subject is banned, and the wishes that were granted decide which.
+- Working out a round never loops forever.
+
+## Where the proofs stop
+They cover the calls that return, so they don't rule out a crash. A few indexes, and that no sentence is empty, are checked at run time. These are only tested:
+- Making what you type legible: dropping invisible characters and underlining, and turning fancy letters into plain ones. Also which characters count as letters.
+- Where a sentence ends: after a greeting, but not at a title, or where you address Evelyn in the middle. Also which sentence gets the punctuation and numbers between two, in the "That is:" text.
+- Which words are improper, hints, warm, housekeeping or ways to say *you*, which sentences are comparisons, and which meanings each wish needs.
 - That each hinting verb means and costs the same in every form, and that the title "Miss" isn't one.
-- Which sentences count as introductions, and of what.
-- How much suspicion a letter earns, and how it spreads.
-- Evelyn's replies, the diary and the screen.
-- That careful writing can win, and that every exchange brings the end nearer.
+- How much suspicion a letter earns, and how it spreads, which are compared with a plain model.
+- What Evelyn and the diary say.
+- That the screen shows each letter, its "That is:" text and its reports as they were worked out.
+- That careful writing can win, and that every exchange brings the end nearer, even if all your subjects are struck.
