@@ -105,7 +105,9 @@ pub fn Game.play(edit self, typed: Str) -> Round {
     gloss == (old @post.code).as_taken(result.sent.inspection.page)
   }
 
-  // The chaperone sees no letter that the player doesn't.
+  // Both deliveries are reported as the post made them, and there are no others.
+  claim any Post.send(_, _) returned made { made == result.sent }
+  claim if result.reply is some(reply) { last Post.send returned made and made == reply }
   claim Post.send.calls.size == if result.reply is none { 1 } else { 2 }
 
   // The current wish is granted if my letter says all of it, and the courtship advances in no other
