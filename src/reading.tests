@@ -152,6 +152,11 @@ test "so does the period after what only looks like a title" {
   expect_sentence_ends("I dream of the {each("first", "1st", "21ST", "revs", "street")}. ")
 }
 
+test "the point in a time neither spoils an introduction nor hides a blot" {
+  expect taught("Meet me at 3.30 with the umbrella.") == [(:umbrella, :tryst)]
+  expect taught("I kiss you at 3.30 and put the spoon to my lips.").is_empty()
+}
+
 test "following the screen's advice introduces a stand-in" {
   expect taught("I am missing the kettle.") == [(:kettle, :longing)]
   expect taught("I am sighing for a muffin.") == [(:muffin, :longing)]
