@@ -157,6 +157,25 @@ test "the point in a time neither spoils an introduction nor hides a blot" {
   expect taught("I kiss you at 3.30 and put the spoon to my lips.").is_empty()
 }
 
+// A time, a price, a date or a measure.
+fn draw_number(parts: WordCount) -> Text {
+  rest = List.filled_by(parts, _ => "{sim.one_of<Text>([".", ",", ":", "/", "-"])}{Sim.below(100)}")
+  "{sim.one_of<Text>(["", "£", "."])}{Sim.below(100)}{rest.join("")}"
+}
+
+test "no number cuts a sentence" (parts: WordCount) {
+  expect_one_sentence(sim.one_of<Text>(["", "Rev. ", "Evelyn, "]) + draw_number(parts))
+}
+
+test "a stop beside a number still ends its sentence" (parts: WordCount) {
+  number = draw_number(parts)
+  stop = sim.one_of<Text>([".", "!", "?", ";"])
+  expect_sentence_ends("I dream of {number}{stop}")
+  expect_sentence_ends("I dream of {number}{stop} {number} ")
+  expect_sentence_ends("I dream{stop}{number} ")
+  if stop != "." { expect_sentence_ends("I dream of {number}{stop}{number} ") }
+}
+
 test "following the screen's advice introduces a stand-in" {
   expect taught("I am missing the kettle.") == [(:kettle, :longing)]
   expect taught("I am sighing for a muffin.") == [(:muffin, :longing)]
