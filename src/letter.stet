@@ -112,11 +112,28 @@ fn is_short_title(word: Word) -> Bool {
 fn is_stop(c: Char) -> Bool { c is '.' | '!' | '?' | ';' }
 fn is_pause(c: Char) -> Bool { c is ',' | ':' or unicode.category(c) == :dash_punctuation }
 
+// Finds the point in "3.30" and " .5".
+fn is_decimal_point(gap: Str, at: Size) -> Bool {
+  gap.get(at) is some('.')
+    and gap.get(at - 1) is some('0'..='9' | ' ')
+    and gap.get(at + 1) is some('0'..='9')
+}
+
+fn find_stop(gap: Str) -> Size? {
+  for at, byte in gap.bytes {
+    if is_stop(Char(byte)) and not is_decimal_point(gap, at) { return at }
+  }
+
+  none
+}
+
+fn has_stop(gap: Str) -> Bool { find_stop(gap) is not none }
+
 // A title's own period ends nothing. A greeting is a sentence by itself, so that it colors nothing
 // after it.
 fn ends_sentence(earlier: [Word], last: Word, gap: Str) -> Bool {
-  if gap.strip_prefix(".") is some(rest) and is_short_title(last) { return rest.chars.any(is_stop) }
-  gap.chars.any(is_stop) or (is_greeting(earlier, last) and gap.chars.any(is_pause))
+  if gap.strip_prefix(".") is some(rest) and is_short_title(last) { return has_stop(rest) }
+  has_stop(gap) or (is_greeting(earlier, last) and gap.chars.any(is_pause))
 }
 
 spec fn is_run(text: Str, of_letters: Bool) -> Bool {
@@ -213,15 +230,6 @@ pub fn Letter.text(self) -> Text {
   }
 
   text + @ending
-}
-
-// Passes over a decimal point.
-fn find_stop(gap: Str) -> Size? {
-  for at, byte in gap.bytes {
-    if is_stop(Char(byte)) and gap.get(at + 1) is not some('0'..='9') { return at }
-  }
-
-  none
 }
 
 // Divides the gap between two sentences into the end of one and the start of the next. That's at
