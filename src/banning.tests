@@ -88,3 +88,7 @@ test "underlining neither hides a banned word, nor finds one in an innocent word
   expect shown(game, lined("hens", line)) == "████"
   expect shown(game, "{lined("t", line)}hen") == "then"
 }
+
+test "a symbol neither hides a banned word nor changes a number" {
+  expect shown(after_banning("hen"), "hen™ №hen 1½ eggs") == "███™ №███ 1½ eggs"
+}
