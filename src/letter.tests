@@ -48,3 +48,34 @@ test "a sentence keeps its own numbers" {
 test "a letter reads as it was written" (typed: Text) {
   expect parse(typed).text() == legible(typed).trim()
 }
+
+// Unicode has nothing beyond these but ideographs, invisible characters and private ones.
+fn visible_chars() -> List<Char> {
+  List
+    .filled_by(0x20000, code => code)
+    .filter_map(code => Char.of(u32(code)))
+    .filter(c => not (c.is_space() or c.is_unsafe_to_print() or unicode.is_default_ignorable(c)))
+}
+
+fn fancy_chars() -> List<Char> {
+  visible_chars().filter(c => unicode.nfkc("{c}") != unicode.nfc("{c}"))
+}
+
+test "no fancy character moves the edge of a word, unless it's a letter in a circle or the like" {
+  for c in fancy_chars() {
+    plain = unicode.nfkc("{c}")
+    is_joined = is_letter(c) or (plain.size == 1 and plain[0].is_letter())
+    expected: List<Subject> = if is_joined { [] } else { [:hen, :egg] }
+    expect (c, parse("hen{c}egg").subjects()) == (c, expected)
+  }
+}
+
+test "every fraction, power and other numeral is printed as it was typed" {
+  for c in fancy_chars() {
+    if unicode.category(c) == :other_number { expect parse("1{c}").text() == "1{c}" }
+  }
+}
+
+test "a fancy stop is still a stop" {
+  expect sentence_sizes("One{each("…", "‼", "⁉", "！", "．", "；", "\u{37e}")}two") == [1, 1]
+}
