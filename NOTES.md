@@ -4,7 +4,7 @@
 - Should more words be allowed in a greeting? "Dear Miss Evelyn," and "Good morning, dear Evelyn," aren't greetings by the rule below, so their "dear" makes a subject in the words that follow mean DARLING.
 - Is every hint of DARLING an endearment? Here it is, even *eyes, smile* and *face*, so "My eyes, Evelyn, are like puddles" begins with a greeting, and introduces nothing.
 - Should the rules for comparisons look past Evelyn's name? They don't, so "You are, Evelyn, a turnip" isn't a comparison, while "Do you, Evelyn, like turnips?" is one, and makes turnip mean DARLING.
-- Should a disguised spelling of a banned word be struck? "H e n", "hén" and "hen™" aren't. They're other words to Evelyn too, so they say nothing.
+- Should a disguised spelling of a banned word be struck? "H e n" and "hén" aren't. They're other words to Evelyn too, so they say nothing.
 
 ## Rules that must always hold
 1. A banned word never gets through in a later letter, mine or my sweetheart's, in the singular or the plural. No innocent word is struck with it.
@@ -26,6 +26,7 @@
 - Improper words, such as "love" and "kiss", are always struck. A letter with three of them is burned: Evelyn learns nothing from it, but the chaperone counts it.
 - A sentence ends at `.`, `!`, `?` or `;`, or after a greeting. The point in a number, such as "3.30" or " .5", ends nothing.
 - A word is a run of letters, and no kind of apostrophe is a letter. Invisible and control characters are dropped, and so are the marks that underline a letter or strike it through.
+- Fancy letters and stops, such as "ｈ", "ⓗ" and "…", are read and printed as plain ones. Symbols and numerals such as "™" and "½" stay as they are, and are no part of a word.
 - A comma, colon or dash after "Evelyn" ends a greeting. It's a greeting if every earlier word of its sentence is an endearment (a hint of DARLING), an improper word, or one of *to, oh, hello, my, own, very, most, and*. A hyphen counts as a dash.
 - The period directly after *Mr, Mrs, Dr, St* or *Rev*, in any capitals, doesn't end a sentence. A further stop does, and so does the period after a number such as "21st".
 - "Miss", written just so, is a title if a word with a capital follows it, with only spaces between. It's then neither a hint nor a warm word, even if the name is struck.

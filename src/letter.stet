@@ -78,6 +78,19 @@ fn Word.new(gap: Str, written: Str, after: Str) -> Word {
 // These draw a line under or through the character before them, and would cut a word in two.
 fn is_ruling(c: Char) -> Bool { c is '\u{332}'..='\u{336}' }
 
+// Turns "ﬁ" into "fi", "ⓗ" into "h" and "…" into "...". It leaves "™" and "½" alone, since their
+// plain forms would run into the word or the number beside them.
+fn plain_form(c: Char) -> Text {
+  plain = unicode.nfkc("{c}")
+  reads_alike = if is_letter(c) {
+    plain.chars.all(is_letter)
+  } else {
+    plain.chars.all(is_stop) or (plain.size == 1 and unicode.category(c) != :other_number)
+  }
+
+  if reads_alike { plain } else { "{c}" }
+}
+
 // Leaves only what shows on a page, so that no invisible character can disguise a word, and no
 // control character reaches the terminal.
 fn legible(typed: Str) -> Text {
@@ -86,11 +99,11 @@ fn legible(typed: Str) -> Text {
     if c.is_space() {
       page.push(' ')
     } else if not (c.is_unsafe_to_print() or unicode.is_default_ignorable(c) or is_ruling(c)) {
-      page.push_char(c)
+      page.add(plain_form(c))
     }
   }
 
-  unicode.nfkc(page)
+  unicode.nfc(page)
 }
 
 fn fits_greeting(word: Word) -> Bool {
