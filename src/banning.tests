@@ -89,6 +89,12 @@ test "underlining neither hides a banned word, nor finds one in an innocent word
   expect shown(game, "{lined("t", line)}hen") == "then"
 }
 
+test "nor does a slash through each letter, or a bar under it" {
+  game = after_banning("hen")
+  expect shown(game, lined("hens", each("\u{337}", "\u{331}"))) == "████"
+  expect shown(game, "t\u{337}hen") == "then"
+}
+
 test "a symbol neither hides a banned word nor changes a number" {
   expect shown(after_banning("hen"), "hen™ №hen 1½ eggs") == "███™ №███ 1½ eggs"
 }
