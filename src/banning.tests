@@ -89,7 +89,7 @@ test "underlining neither hides a banned word, nor finds one in an innocent word
   expect shown(game, "{lined("t", line)}hen") == "then"
 }
 
-test "nor does a slash through each letter, or a bar under it" {
+test "a slash through each letter, or a bar under it, is like underlining" {
   game = after_banning("hen")
   expect shown(game, lined("hens", each("\u{337}", "\u{331}"))) == "████"
   expect shown(game, "t\u{337}hen") == "then"

@@ -79,3 +79,17 @@ test "every fraction, power and other numeral is printed as it was typed" {
 test "a fancy stop is still a stop" {
   expect sentence_sizes("One{each("…", "‼", "⁉", "！", "．", "；", "\u{37e}")}two") == [1, 1]
 }
+
+test "no mark cuts a word in two, and only an accent can make it another word" {
+  for mark in visible_chars().filter(c => unicode.category(c).label.starts_with("M")) {
+    typed = "h{mark}e{mark}{mark}n{mark}"
+    expect (mark, sentence_sizes(typed)) == (mark, [1])
+    expect (mark, parse("t{mark}hen é{mark}hen").subjects()) == (mark, [])
+    if unicode.nfc(typed) == typed { expect (mark, parse(typed).subjects()) == (mark, [:hen]) }
+  }
+}
+
+test "accents, other scripts and marked symbols are kept" {
+  typed = each("fiancée", "Việt", "नमस्ते", "שָׁלוֹם", "a ≠ b", "1\u{20e3}")
+  expect parse(each(typed, unicode.nfd(typed))).text() == unicode.nfc(typed)
+}
