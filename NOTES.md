@@ -25,7 +25,7 @@
 - A letter with no subject from the list is returned, and costs nothing.
 - Improper words, such as "love" and "kiss", are always struck. A letter with three of them is burned: Evelyn learns nothing from it, but the chaperone counts it.
 - A sentence ends at `.`, `!`, `?` or `;`, or after a greeting. The point in a number, such as "3.30" or " .5", ends nothing.
-- A word is a run of letters, and no kind of apostrophe is a letter. Invisible and control characters are dropped, and so are the marks that underline a letter or strike it through.
+- A word is a run of letters, and no kind of apostrophe is a letter. Invisible and control characters are dropped, and so is every mark on a Latin letter, such as an underline or a slash, unless it makes an accented letter.
 - Fancy letters and stops, such as "ｈ", "ⓗ" and "…", are read and printed as plain ones. Symbols and numerals such as "™" and "½" stay as they are, and are no part of a word.
 - A comma, colon or dash after "Evelyn" ends a greeting. It's a greeting if every earlier word of its sentence is an endearment (a hint of DARLING), an improper word, or one of *to, oh, hello, my, own, very, most, and*. A hyphen counts as a dash.
 - The period directly after *Mr, Mrs, Dr, St* or *Rev*, in any capitals, doesn't end a sentence. A further stop does, and so does the period after a number such as "21st".

@@ -75,8 +75,20 @@ fn Word.new(gap: Str, written: Str, after: Str) -> Word {
   Word { gap, written, key, kind }
 }
 
-// These draw a line under or through the character before them, and would cut a word in two.
-fn is_ruling(c: Char) -> Bool { c is '\u{332}'..='\u{336}' }
+// These draw a line under or through the character before them, and are never taken for accents.
+fn is_ruling(c: Char) -> Bool { c is '\u{331}'..='\u{336}' }
+
+// A mark that hasn't merged with its Latin letter, as an accent does, would cut the word in two.
+fn without_loose_marks(composed: Str) -> Text {
+  var page = "", is_on_latin = false
+  for c in composed.chars {
+    is_mark = unicode.category(c) is :nonspacing_mark | :spacing_mark | :enclosing_mark
+    if not is_mark { is_on_latin = unicode.script(c) == :latin }
+    if not (is_mark and is_on_latin) { page.push_char(c) }
+  }
+
+  page
+}
 
 // Turns "ﬁ" into "fi", "ⓗ" into "h" and "…" into "...". It leaves "™" and "½" alone, since their
 // plain forms would run into the word or the number beside them.
@@ -95,7 +107,7 @@ fn plain_form(c: Char) -> Text {
 // control character reaches the terminal.
 fn legible(typed: Str) -> Text {
   var page = ""
-  for c in typed.chars {
+  for c in unicode.nfd(typed).chars {
     if c.is_space() {
       page.push(' ')
     } else if not (c.is_unsafe_to_print() or unicode.is_default_ignorable(c) or is_ruling(c)) {
@@ -103,7 +115,7 @@ fn legible(typed: Str) -> Text {
     }
   }
 
-  unicode.nfc(page)
+  without_loose_marks(unicode.nfc(page))
 }
 
 fn fits_greeting(word: Word) -> Bool {

@@ -57,6 +57,8 @@ fn visible_chars() -> List<Char> {
     .filter(c => not (c.is_space() or c.is_unsafe_to_print() or unicode.is_default_ignorable(c)))
 }
 
+fn is_combining(c: Char) -> Bool { unicode.category(c).label.starts_with("M") }
+
 fn fancy_chars() -> List<Char> {
   visible_chars().filter(c => unicode.nfkc("{c}") != unicode.nfc("{c}"))
 }
@@ -64,7 +66,7 @@ fn fancy_chars() -> List<Char> {
 test "no fancy character moves the edge of a word, unless it's a letter in a circle or the like" {
   for c in fancy_chars() {
     plain = unicode.nfkc("{c}")
-    is_joined = is_letter(c) or (plain.size == 1 and plain[0].is_letter())
+    is_joined = is_letter(c) or is_combining(c) or (plain.size == 1 and plain[0].is_letter())
     expected: List<Subject> = if is_joined { [] } else { [:hen, :egg] }
     expect (c, parse("hen{c}egg").subjects()) == (c, expected)
   }
@@ -81,7 +83,7 @@ test "a fancy stop is still a stop" {
 }
 
 test "no mark cuts a word in two, and only an accent can make it another word" {
-  for mark in visible_chars().filter(c => unicode.category(c).label.starts_with("M")) {
+  for mark in visible_chars().filter(is_combining) {
     typed = "h{mark}e{mark}{mark}n{mark}"
     expect (mark, sentence_sizes(typed)) == (mark, [1])
     expect (mark, parse("t{mark}hen é{mark}hen").subjects()) == (mark, [])
