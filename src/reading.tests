@@ -61,6 +61,13 @@ test "addressing Evelyn doesn't hide a blot" {
   expect taught(typed).is_empty()
 }
 
+test "two letters that leave her hands looking the same are read and judged the same" {
+  struck = "I kiss you and put the spoon to my lips."
+  forged = shown(struck)
+  expect shown(forged) != shown(struck)
+    or (taught(forged), cost(forged)) == (taught(struck), cost(struck))
+}
+
 test "a greeting introduces nothing" {
   typed = each(
     "Dear Evelyn: the hens are well.",
