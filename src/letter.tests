@@ -95,3 +95,7 @@ test "accents, other scripts and marked symbols are kept" {
   typed = each("fiancée", "Việt", "नमस्ते", "שָׁלוֹם", "a ≠ b", "1\u{20e3}")
   expect parse(each(typed, unicode.nfd(typed))).text() == unicode.nfc(typed)
 }
+
+test "nothing that can be typed comes out as her ink" {
+  expect not parse(visible_chars().map(c => "{c}").join(each("", " ", "a"))).text().contains("█")
+}
