@@ -27,6 +27,7 @@
 - A sentence ends at `.`, `!`, `?` or `;`, or after a greeting. The point in a number, such as "3.30" or " .5", ends nothing.
 - A word is a run of letters, and no kind of apostrophe is a letter. Invisible and control characters are dropped, and so is every mark on a Latin letter, such as an underline or a slash, unless it makes an accented letter.
 - Fancy letters and stops, such as "ｈ", "ⓗ" and "…", are read and printed as plain ones. Symbols and numerals such as "™" and "½" stay as they are, and are no part of a word.
+- Only the chaperone makes blots. A typed █ is printed as #, and is only punctuation.
 - A comma, colon or dash after "Evelyn" ends a greeting. It's a greeting if every earlier word of its sentence is an endearment (a hint of DARLING), an improper word, or one of *to, oh, hello, my, own, very, most, and*. A hyphen counts as a dash.
 - The period directly after *Mr, Mrs, Dr, St* or *Rev*, in any capitals, doesn't end a sentence. A further stop does, and so does the period after a number such as "21st".
 - "Miss", written just so, is a title if a word with a capital follows it, with only spaces between. It's then neither a hint nor a warm word, even if the name is struck.

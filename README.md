@@ -48,7 +48,7 @@ These hold for every letter, yours or Evelyn's.
 
 ## Where the proofs stop
 They cover the calls that return, so they don't rule out a crash. A few indexes, and that no sentence is empty, are checked at run time. These are only tested:
-- Making what you type legible: dropping invisible characters, underlining and other loose marks, and turning fancy letters into plain ones. Also which characters count as letters.
+- Making what you type legible: dropping invisible characters, underlining and other loose marks, turning fancy letters into plain ones, and a typed █ into #. Also which characters count as letters.
 - Where a sentence ends: after a greeting, but not at a title, in a number, or where you address Evelyn in the middle. Also which sentence gets the punctuation and numbers between two, in the "That is:" text.
 - Which words are improper, hints, warm, housekeeping or ways to say *you*, which sentences are comparisons, and which meanings each wish needs.
 - That each hinting verb means and costs the same in every form, and that the title "Miss" isn't one.

@@ -110,6 +110,8 @@ fn legible(typed: Str) -> Text {
   for c in unicode.nfd(typed).chars {
     if c.is_space() {
       page.push(' ')
+    } else if c == '█' {
+      page.push('#')  // Only the chaperone makes blots.
     } else if not (c.is_unsafe_to_print() or unicode.is_default_ignorable(c) or is_ruling(c)) {
       page.add(plain_form(c))
     }

@@ -99,3 +99,5 @@ test "accents, other scripts and marked symbols are kept" {
 test "nothing that can be typed comes out as her ink" {
   expect not parse(visible_chars().map(c => "{c}").join(each("", " ", "a"))).text().contains("█")
 }
+
+expect parse("A ██ hen█").text() == "A ## hen#"
