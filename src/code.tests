@@ -71,3 +71,6 @@ test glossed {
   "Hen, dusk", "a hen's egg, an egg's hens" => "a TRYST's egg, an egg's TRYSTS"
   "Hen, veil", "(A hen!) An egg. Hens?"     => "(A WEDDING!) WEDDINGS?"
 }
+
+expect glossed("Loaf, arms", "Plan A: loaves") == "Plan A: EMBRACES"
+expect glossed("Egg, lips", "An 8-egg cake") == "An 8-KISS cake"
