@@ -74,3 +74,15 @@ test glossed {
 
 expect glossed("Loaf, arms", "Plan A: loaves") == "Plan A: EMBRACES"
 expect glossed("Egg, lips", "An 8-egg cake") == "An 8-KISS cake"
+
+test "an article is made to fit across an opening quote, and not across a number or a pause" {
+  (introduction, wrong, right, noun) =
+    each(("Hen, arms", "a", "an", "EMBRACE"), ("Hen, lips", "an", "a", "KISS"))
+  for gap in [" ", "  ", " \"", " '", " “", " ‘", " « ", " (", " [", " **", " _"] {
+    expect glossed(introduction, "{wrong}{gap}hen") == "{right}{gap}{noun}"
+  }
+
+  for gap in [": ", ", ", "-", " - ", "—", ") ", "\" ", "/", " & ", " 3 ", " 8-", "1 ", " ½ "] {
+    expect glossed(introduction, "{wrong}{gap}hen") == "{wrong}{gap}{noun}"
+  }
+}

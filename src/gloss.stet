@@ -14,11 +14,21 @@ spec fn Code.noun_for(self, word: Word) -> Str? {
   if word.key == subject.name { meaning.singular } else { meaning.plural }
 }
 
-// Only a stand-in changes, and an "a" or "an" before it.
+// Whether an article can reach its noun across this gap: a space, and any opening quotes, brackets
+// or marks of emphasis.
+fn joins_article(gap: Str) -> Bool {
+  gap.starts_with(" ")
+    and gap.chars.all(c => c is ' ' | '"' | '\'' | '“' | '‘' | '«' | '(' | '[' | '*' | '_')
+}
+
+// Only a stand-in changes, and an "a" or "an" directly before it.
 spec fn Code.word_as_taken(self, words: [Word], at: Int) -> [u8] {
   word = words.get(at) else return []
   if @noun_for(word) is some(noun) { return noun.bytes.map(byte => byte.upper_ascii()) }
-  if word.key is "a" | "an" and words.get(at + 1) is some(next) and @noun_for(next) is some(noun) {
+  if word.key is "a" | "an"
+      and words.get(at + 1) is some(next)
+      and joins_article(next.gap)
+      and @noun_for(next) is some(noun) {
     return word.written.first_chars(1) + if noun is "embrace" | "embraces" { "n" } else { "" }
   }
 
