@@ -37,7 +37,7 @@
 - Evelyn takes a denial as a blind, so "You are not like a turnip" introduces the turnip.
 - A mention costs 2 points of suspicion, and 1 more if the word was already in this letter or in the one before. In each sentence, a blot adds 3, a warm word 2, a comparison 2 and another topic's subject 1. A housekeeping word halves those four, rounding up.
 - A subject is marked `?` at 5 points and `??` at 10, and is banned at 15. Its relatives get 1 point at `??` and 2 at the ban, which can ban them in turn. Relatives are the rest of its topic, and a few associations such as umbrella and galosh.
-- In the "That is:" text, a number that begins a sentence goes with that sentence.
+- In the "That is:" text, a number that begins a sentence goes with that sentence. An *a* or *an* is fitted to a meaning only across a space and any opening quotes, brackets, `*` or `_`.
 - Evelyn has seven wishes, in order. A letter grants at most one, and has to say all of it.
 - Evelyn may use a word that the player's last letter got banned, and it's struck. From the next reply on, Evelyn offers a new word for a lost meaning that the current wish needs, one to a letter.
 - Evelyn's small talk costs only its mention and any repeat.

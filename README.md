@@ -38,7 +38,7 @@ These hold for every letter, yours or Evelyn's.
 - A sentence with no blot introduces its first subject that has no meaning, if it has a meaning to give. That's its last hint, where an endearment counts only if there's no other. With no hint, a comparison gives the meaning of the sentence's first stand-in, or else DARLING if it speaks of *you*.
 - A word gains a meaning from its first introduction in a letter that she passes, always, and in no other way. That's reported, and the meaning never changes. A banned word gains none, and says nothing.
 - A stand-in says nothing before or in the letter that introduces it. After that it's understood whenever it gets through.
-- There's a "That is:" text just when a letter says something. It has the sentences with stand-ins, in order, and no others. Each stand-in is replaced by its meaning, in the singular or the plural, and an *a* or *an* before it is made to fit. No other word changes, so blots stay blots.
+- There's a "That is:" text just when a letter says something. It has the sentences with stand-ins, in order, and no others. Each stand-in is replaced by its meaning, in the singular or the plural, and an *a* or *an* directly before it is made to fit. No other word changes, so blots stay blots.
 
 **A round**
 - The current wish is granted just if your letter is passed, and has a permitted stand-in from an earlier letter for each of its meanings. Nothing else advances the courtship.
@@ -49,7 +49,7 @@ These hold for every letter, yours or Evelyn's.
 ## Where the proofs stop
 They cover the calls that return, so they don't rule out a crash. A few indexes, and that no sentence is empty, are checked at run time. These are only tested:
 - Making what you type legible: dropping invisible characters, underlining and other loose marks, turning fancy letters into plain ones, and a typed █ into #. Also which characters count as letters.
-- Where a sentence ends: after a greeting, but not at a title, in a number, or where you address Evelyn in the middle. Also which sentence gets the punctuation and numbers between two, in the "That is:" text.
+- Where a sentence ends: after a greeting, but not at a title, in a number, or where you address Evelyn in the middle. Also which sentence gets the punctuation and numbers between two, in the "That is:" text, and which punctuation may come between an *a* and its stand-in there.
 - Which words are improper, hints, warm, housekeeping or ways to say *you*, which sentences are comparisons, and which meanings each wish needs.
 - That each hinting verb means and costs the same in every form, and that the title "Miss" isn't one.
 - How much suspicion a letter earns, and how it spreads, which are compared with a plain model.

@@ -62,7 +62,10 @@ fn Code.gloss_word(self, words: [Word], at: Size) -> Text {
 
   word = words[at]
   if @translate(word) is some(noun) { return noun.upper_ascii() }
-  if word.key is "a" | "an" and words.get(at + 1) is some(next) and @translate(next) is some(noun) {
+  if word.key is "a" | "an"
+      and words.get(at + 1) is some(next)
+      and joins_article(next.gap)
+      and @translate(next) is some(noun) {
     return word.written.first_chars(1) + subjects.article_for(noun)[1..]
   }
 
