@@ -25,6 +25,10 @@ test "she says what made her suspicious" {
   expect entry_after(["A hen.", "A curate."]) == reassurances[1]
 }
 
+test "she doesn't approve of a letter that she has burned" {
+  expect not entry_after(["A hen.", "Eggs. Kiss, kiss, kiss."]).contains("Nothing to object to")
+}
+
 test "ordering vegetables gets harder, and then impossible" {
   expect entry_after(["A hen."]).ends_with("Tubb's: turnips, parsnips, cabbages, potatoes.")
   expect entry_after([wearing_out([:turnip])])
