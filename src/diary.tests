@@ -29,6 +29,21 @@ test "she doesn't approve of a letter that she has burned" {
   expect not entry_after(["A hen.", "Eggs. Kiss, kiss, kiss."]).contains("Nothing to object to")
 }
 
+test "she's reassured only on a day when she has used neither the ink nor the fire" {
+  additions: List<Text> = ["", "Hens.", "Love.", "Kiss the hen.", "Kiss, kiss, kiss."]
+  mine = each(additions)
+  reply = each(additions)
+  var aunt = Chaperone(), diary = Diary()
+  _ = diary.write([aunt.inspect(letter.parse(wearing_out([:hen])))], aunt)
+
+  sent = aunt.inspect(letter.parse("A cloud. {mine}"))
+  answered = aunt.inspect(letter.parse("A hymn. {reply}"))
+  entry = diary.write([sent, answered], aunt).paragraphs.join(" ")
+  expect reassurances.has(entry) == (mine == "" and reply == "")
+  expect entry.contains("tongs") == (mine + reply).contains("kiss, kiss")
+  expect not entry.is_empty() and letter.parse(entry).subjects().is_empty()
+}
+
 test "ordering vegetables gets harder, and then impossible" {
   expect entry_after(["A hen."]).ends_with("Tubb's: turnips, parsnips, cabbages, potatoes.")
   expect entry_after([wearing_out([:turnip])])
