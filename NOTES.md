@@ -42,5 +42,6 @@
 - Evelyn may use a word that the player's last letter got banned, and it's struck. From the next reply on, Evelyn offers a new word for a lost meaning that the current wish needs, one to a letter.
 - Evelyn's small talk costs only its mention and any repeat.
 - There are three endings: engaged, parted after the declaration, and parted before it.
-- The diary never names a banned subject.
+- A diary entry never names a subject that's banned by then. Earlier entries stay as she wrote them.
+- The diary finds nothing to object to only on a day when she has struck and burned nothing.
 - The same letters always give the same game. The commands also work without their slash.

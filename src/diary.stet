@@ -57,6 +57,13 @@ fn blushes(banned: [Subject], aunt: Chaperone) -> List<Text> {
   paragraphs
 }
 
+// For a day with no complaint, ban or new mood to record.
+fn passing_remark(letters: [Inspection], turn: Size) -> Text {
+  if letters.any(each => each.verdict == :burned) { return recollections.on_burning }
+  if letters.any(each => each.page.has_blot()) { return recollections.on_striking }
+  reassurances[turn % reassurances.size]
+}
+
 // This is none once she can't order vegetables at all.
 fn vegetable_order(aunt: Chaperone) -> Text? {
   vegetables = Topic.vegetables.subjects()
@@ -87,7 +94,7 @@ pub fn Diary.write(edit self, letters: [Inspection], aunt: Chaperone) -> Entry {
 
   @last_mood = mood
 
-  if paragraphs.is_empty() { paragraphs.push(reassurances[turn % reassurances.size]) }
+  if paragraphs.is_empty() { paragraphs.push(passing_remark(letters, turn)) }
   is_order_due = turn == 0 or banned.any(subject => subject.topic == :vegetables)
   if is_order_due and vegetable_order(aunt) is some(order) { paragraphs.push(order) }
 

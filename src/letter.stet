@@ -320,3 +320,4 @@ pub fn Word.blotted(self) -> Word {
 }
 
 pub fn Sentence.has_blot(self) -> Bool { @words.any(word => word.kind is :blot) }
+pub fn Letter.has_blot(self) -> Bool { @sentences.any(each => each.has_blot()) }

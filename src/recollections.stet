@@ -78,6 +78,12 @@ pub const moods: List<Text> = [
   "There is nothing left. Mr. Tubb came to the door with a marrow that I had not ordered, and stood there, and did not mention it. I said, \"Oh, Albert.\"",
 ]
 
+// For a day when she had to act, though no subject that's left gave offense.
+pub const on_burning = "Was obliged to put a letter on the fire. Read it first, to be certain, and have washed the tongs."
+
+pub const on_striking =
+  "Had recourse to the ink today. It is a curious thing that I can still see the words."
+
 // For a letter that gave her nothing to go on.
 pub const reassurances: List<Text> = [
   "A very proper exchange. I had no idea that the young cared so much for household matters.",

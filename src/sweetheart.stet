@@ -46,7 +46,7 @@ pub fn Sweetheart.reply(edit self, received: Delivery, wanted: [Meaning], post: 
   var lines = List<Text>()
   if not has_arrived {
     lines.push(@choose(phrasebook.on_ashes))
-  } else if page.sentences.any(sentence => sentence.has_blot()) {
+  } else if page.has_blot() {
     lines.push(@choose(phrasebook.on_blots))
   }
 
