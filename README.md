@@ -41,6 +41,7 @@ These hold for every letter, yours or Evelyn's.
 - There's a "That is:" text just when a letter says something. It has the sentences with stand-ins, in order, and no others. Each stand-in is replaced by its meaning, in the singular or the plural, and an *a* or *an* directly before it is made to fit. No other word changes, so blots stay blots.
 
 **A round**
+- A new game has no stand-ins, no suspicion and no wish granted.
 - The current wish is granted just if your letter is passed, and has a permitted stand-in from an earlier letter for each of its meanings. Nothing else advances the courtship.
 - Evelyn answers every letter that isn't returned, while a subject is left.
 - The game has an ending just when every subject is banned, and the wishes that were granted decide which.

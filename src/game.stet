@@ -26,6 +26,12 @@ pub data Round {
 pub type Ending = engaged | unfinished | unspoken
 
 pub fn Game.new() -> Game {
+  // The claims on a round say only what changes, so this one says where it all starts.
+  claim result.courtship.granted == 0
+  claim every subject: Subject {
+    result.post.code.meaning_of(subject) is none and result.post.aunt.suspicion_of(subject) == 0
+  }
+
   Game { post: Post(), courtship: Courtship(), diary: Diary(), evelyn: Sweetheart() }
 }
 
