@@ -3,8 +3,12 @@
 ## Open questions
 - Should more words be allowed in a greeting? "Dear Miss Evelyn," and "Good morning, dear Evelyn," aren't greetings by the rule below, so their "dear" makes a subject in the words that follow mean DARLING.
 - Is every hint of DARLING an endearment? Here it is, even *eyes, smile* and *face*, so "My eyes, Evelyn, are like puddles" begins with a greeting, and introduces nothing.
-- Should the rules for comparisons look past Evelyn's name? They don't, so "You are, Evelyn, a turnip" isn't a comparison, while "Do you, Evelyn, like turnips?" is one, and makes turnip mean DARLING.
-- Should a disguised spelling of a banned word be struck? "H e n" and "hén" aren't. They're other words to Evelyn too, so they say nothing.
+- Should a comma before "Evelyn" rule out a greeting? By the owner's rule it doesn't, so "My kisses, Evelyn, are like muffins on your lips" is two sentences, and introduces muffin in spite of its blot. That strains rules 7 and 8. The change would settle the previous question too, but "My dear, Evelyn," would stop being a greeting.
+- Should the rules for comparisons look past Evelyn's name? They don't, so "You are, Evelyn, a turnip" isn't a comparison, while "Do you, Evelyn, like turnips?" is one, and makes turnip mean DARLING. Nor do they look past "don't", so "I don't like your hen" makes hen mean DARLING. The owner has asked that these rules stay as they are.
+- Should a disguised spelling of a banned word be struck? "H e n" and "hén" aren't. Nor is a word typed straight after an arrow key, whose code leaves "[Dhen". They're other words to Evelyn too, so they say nothing.
+- Should the periods of "p.m." and of initials be passed over, like a title's? They aren't, since they often do end a sentence. So "Meet me at 9 p.m. with the umbrella" introduces nothing.
+- Should an improper verb be struck in every form, as a hinting verb hints in every form? The list has gaps: *caress, adore, desire, marry* and *elope* are struck, but not *caressed, adoring, desired, marrying* or *eloping*.
+- Should the player be told when the game can't be won? If every subject that's left already means something else, the screen still says that a meaning "needs a word", though none can be introduced. The game can still be played to its end.
 
 ## Rules that must always hold
 1. A banned word never gets through in a later letter, mine or my sweetheart's, in the singular or the plural. No innocent word is struck with it.

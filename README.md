@@ -48,12 +48,12 @@ These hold for every letter, yours or Evelyn's.
 - Working out a round never loops forever.
 
 ## Where the proofs stop
-They cover the calls that return, so they don't rule out a crash. A few indexes, and that no sentence is empty, are checked at run time. These are only tested:
+They cover the calls that return, so they don't rule out a crash. A few indexes and sums are checked at run time. These are only tested:
 - Making what you type legible: dropping invisible characters, underlining and other loose marks, turning fancy letters into plain ones, and a typed █ into #. Also which characters count as letters.
 - Where a sentence ends: after a greeting, but not at a title, in a number, or where you address Evelyn in the middle. Also which sentence gets the punctuation and numbers between two, in the "That is:" text, and which punctuation may come between an *a* and its stand-in there.
 - Which words are improper, hints, warm, housekeeping or ways to say *you*, which sentences are comparisons, and which meanings each wish needs.
 - That each hinting verb means and costs the same in every form, and that the title "Miss" isn't one.
 - How much suspicion a letter earns, and how it spreads, which are compared with a plain model.
-- What Evelyn and the diary say.
+- What Evelyn and the diary say, and that a reply is never returned or burned.
 - That the screen shows each letter, its "That is:" text and its reports as they were worked out.
 - That careful writing can win, and that every exchange brings the end nearer, even if all your subjects are struck.
