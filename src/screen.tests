@@ -112,3 +112,58 @@ test "the code lists a meaning's own stand-ins, until they're banned" {
   expect screen.lines.filter(line => not line.contains("needs a word"))[2..]
     == ["  DARLING  spoon?", "  EMBRACE  cloud?"]
 }
+
+const warning = "Too few words are left for an engagement."
+
+// A letter that makes each of the first subjects mean EMBRACE.
+fn holding(count: Size) -> Text {
+  Subject.all.first_items(count).map(subject => "I held the {subject.name}.").join(" ")
+}
+
+// Sends a letter, and returns all that's shown for it, on one line.
+fn shown_after(edit game: Game, typed: Str) -> Text {
+  round = game.play(typed)
+  var screen = Screen()
+  screen.round(round, game)
+  squeezed(screen.lines.join(" "))
+}
+
+fn code_shown(game: Game) -> Text {
+  var screen = Screen()
+  screen.code(game.post)
+  screen.section("Between you two") else panic("the code has no heading")
+}
+
+test "with every subject taken, the screen doesn't ask for a word" {
+  var game = Game()
+  shown = shown_after(edit game, holding(24))
+  expect shown.ends_with("send: DARLING no word is left for it {warning} Your letter:")
+  expect not shown.contains("needs a word")
+
+  expect code_shown(game).replace("?", "")
+    == [
+      "DARLING no word is left for it",
+      "LONGING no word is left for it",
+      "LOVE no word is left for it",
+      "KISS no word is left for it",
+      "EMBRACE {Subject.all.map(subject => "{subject.name}").join(", ")}",
+      "TRYST no word is left for it",
+      "WEDDING no word is left for it",
+    ].join(" ")
+}
+
+test "the warning comes when five subjects are free for six meanings" {
+  var game = Game()
+  advice = "DARLING needs a word: compare Evelyn to something, or call it dear"
+  expect shown_after(edit game, holding(18)).ends_with("{advice} Your letter:")
+  expect shown_after(edit game, "I held the hassock.").ends_with("{advice} {warning} Your letter:")
+}
+
+test "a wish can still be granted after the warning" {
+  var game = Game()
+  for typed in [holding(19), "You are like a hen.", "How is my hen?"] {
+    expect shown_after(edit game, typed).contains(warning)
+  }
+
+  expect game.courtship.granted == 1
+}
