@@ -46,6 +46,7 @@ test "a whole game fits the screen, and reads nothing after its end" with scenar
     expect shown.lines().all(line => line.char_count() <= 78)
     expect shown.replace("\n", " ").contains(narration.closing(ending).join("  "))
     expect shown.ends_with("THE END\n")
+    if ending == :engaged { expect not shown.contains("Too few words") }
   })
 }
 

@@ -1,5 +1,6 @@
 // The proofs stop at a Round. These check that the screen shows just what's in one.
 import sim
+import ./players
 
 fn squeezed(text: Str) -> Text { text.words().list().join(" ") }
 
@@ -166,4 +167,72 @@ test "a wish can still be granted after the warning" {
   }
 
   expect game.courtship.granted == 1
+}
+
+// The rest is a plain model of the counts in NOTES.md, which uses none of the game's own counting.
+fn count_permitted(game: Game, meaning: Meaning?) -> Int {
+  Subject.all.count(subject => {
+    game.post.aunt.suspicion_of(subject) < 15 and game.post.code.meaning_of(subject) == meaning
+  })
+}
+
+// The wishes are numbered from 1.
+table last_wish_for(meaning: Meaning) -> Int {
+  :kiss                          => 5
+  :tryst or :embrace or :longing => 6
+  :wedding or :love or :darling  => 7
+}
+
+fn deserves_warning(game: Game) -> Bool {
+  lacking = Meaning.all.count(meaning => {
+    game.courtship.granted < last_wish_for(meaning) and count_permitted(game, meaning) == 0
+  })
+
+  lacking > count_permitted(game, none)
+}
+
+fn expect_sound_advice(shown: Str, listed: [Meaning], game: Game) {
+  is_any_free = count_permitted(game, none) > 0
+  for meaning in Meaning.all {
+    is_lacking = listed.has(meaning) and count_permitted(game, meaning) == 0
+    label = meaning.name.upper_ascii()
+    expect shown.contains("{label} needs a word") == (is_lacking and is_any_free)
+    expect shown.contains(narration.hint(meaning)) == (is_lacking and is_any_free)
+    expect shown.contains("{label} no word is left for it") == (is_lacking and not is_any_free)
+  }
+}
+
+// Wastes a few subjects on one meaning, gets some banned, or writes anything at all.
+fn draw_blunder() -> Text {
+  some_subjects = List.filled_by(Sim.below(8), _ => sim.one_of(Subject.all))
+  sim.one_of([
+    some_subjects.map(subject => "I held the {subject.name}.").join(" "),
+    some_subjects.first_items(2).map(subject => "{subject.name}. ".repeat(6)).join(""),
+    draw_letter(),
+  ])
+}
+
+type CarefulRounds = Int where 0 <= it <= 16
+
+test "in any game, the advice can be followed, and the warning is true and final" (
+  careful_rounds: CarefulRounds,
+) {
+  var game = Game(), was_warned = false
+  while game.ending() is none {
+    is_careful = game.diary.entries.size < careful_rounds or Sim.below(3) == 0
+    typed = if is_careful { players.next_letter(game, :careful) } else { draw_blunder() }
+    shown = shown_after(edit game, typed)
+    if was_warned { expect game.courtship.wish() is not none }
+
+    is_warned = shown.contains(warning)
+    expect is_warned == (deserves_warning(game) and game.ending() is none)
+    if game.ending() is not none { break }
+    expect is_warned or not was_warned
+    was_warned = is_warned
+
+    expect_sound_advice(shown, game.courtship.wanted(), game)
+    code = code_shown(game)
+    expect_sound_advice(code, Meaning.all, game)
+    expect not code.contains(warning)
+  }
 }

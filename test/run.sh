@@ -29,6 +29,7 @@ expect_text 'You are engaged!'
 expect_text 'no longer order vegetables'
 expect_text 'You are married in June.'
 expect_text 'THE END'
+if grep -F 'Too few words' out; then echo 'a game that was won had the warning'; exit 1; fi
 
 # A letter has no limit on its length. These are a megabyte each, of many sentences and of one.
 for phrase in 'My heart is like a turnip.' 'a hen is a dear egg as'; do
