@@ -8,7 +8,6 @@
 - Should a disguised spelling of a banned word be struck? "H e n" and "hén" aren't. Nor is a word typed straight after an arrow key, whose code leaves "[Dhen". They're other words to Evelyn too, so they say nothing.
 - Should the periods of "p.m." and of initials be passed over, like a title's? They aren't, since they often do end a sentence. So "Meet me at 9 p.m. with the umbrella" introduces nothing.
 - Should an improper verb be struck in every form, as a hinting verb hints in every form? The list has gaps: *caress, adore, desire, marry* and *elope* are struck, but not *caressed, adoring, desired, marrying* or *eloping*.
-- Should the player be told when the game can't be won? If every subject that's left already means something else, the screen still says that a meaning "needs a word", though none can be introduced. The game can still be played to its end.
 
 ## Rules that must always hold
 1. A banned word never gets through in a later letter, mine or my sweetheart's, in the singular or the plural. No innocent word is struck with it.
@@ -21,6 +20,7 @@
 8. Evelyn and Aunt Honoria agree on where a sentence ends, and a sentence with a blot in it introduces nothing.
 9. Each hinting verb means the same, and costs the same, in every form.
 10. A wish is granted only by stand-ins that got through, and the screen shows just what Evelyn understood.
+11. Once I'm told that too few words are left, I'm told so at every later prompt, and that game never ends in an engagement.
 
 ## Other rules that a player would notice
 - The respectable subjects are a fixed list that the player is shown. Only those can be stand-ins, or come under suspicion.
@@ -43,6 +43,8 @@
 - A subject is marked `?` at 5 points and `??` at 10, and is banned at 15. Its relatives get 1 point at `??` and 2 at the ban, which can ban them in turn. Relatives are the rest of its topic, and a few associations such as umbrella and galosh.
 - In the "That is:" text, a number that begins a sentence goes with that sentence. An *a* or *an* is fitted to a meaning only across a space and any opening quotes, brackets, `*` or `_`.
 - Evelyn has seven wishes, in order. A letter grants at most one, and has to say all of it.
+- A subject is free if it's permitted and has no meaning. While none is, a meaning with no permitted stand-in shows "no word is left for it" in place of "needs a word" and its advice, at the prompt and in `/code`.
+- The prompt is the table of subjects and the current wish, which follow each letter. A command or a blank line doesn't repeat it, or its warning that too few words are left.
 - Evelyn may use a word that the player's last letter got banned, and it's struck. From the next reply on, Evelyn offers a new word for a lost meaning that the current wish needs, one to a letter.
 - Evelyn's small talk costs only its mention and any repeat.
 - There are three endings: engaged, parted after the declaration, and parted before it.

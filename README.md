@@ -19,6 +19,8 @@ Evelyn takes the second as "How is my DARLING? I send you an enormous EMBRACE."
 - **A banned word** is struck from every later letter, in the singular and the plural.
 - `/help` gives advice, `/code` lists your stand-ins, `/diary` shows the diary so far, and `/quit` or the end of input stops. Nothing is saved.
 
+The prompt says "Too few words are left for an engagement" when the meanings that Evelyn's remaining wishes need, and that have no permitted stand-in, outnumber the permitted subjects with no meaning. You can play on, and still grant the wishes that you have words for. The warning only counts words, so a game can be lost before it appears.
+
 Hints and comparisons are found by fixed words and simple grammar, so other phrasings can be missed or misread. The screen tells you what Evelyn understood.
 
 ## What's proved

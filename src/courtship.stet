@@ -32,6 +32,11 @@ pub fn Courtship.wish(self) -> Wish? { Wish.all.get(@granted) }
 
 pub fn Courtship.wanted(self) -> List<Meaning> { @wish()?.meanings() else [] }
 
+// Whether the current wish or a later one needs this meaning.
+pub fn Courtship.still_needs(self, meaning: Meaning) -> Bool {
+  Wish.all.any(wish => Int(wish) >= @granted and wish.meanings().has(meaning))
+}
+
 // Returns the wish that a letter has granted by saying these things.
 pub fn Courtship.hear(edit self, said: [Meaning]) -> Wish? {
   claim every wish: Wish {

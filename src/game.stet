@@ -48,6 +48,16 @@ pub fn Game.ending(self) -> Ending? {
   if @courtship.granted > Int(Wish.declaration) { :unfinished } else { :unspoken }
 }
 
+// Whether too few words are left for an engagement. This only counts them, so a game can be lost
+// without it.
+pub fn Game.is_short_of_words(self) -> Bool {
+  lacking = Meaning.all.count(meaning => {
+    @courtship.still_needs(meaning) and @post.usable(meaning).is_empty()
+  })
+
+  lacking > @post.free_subjects().size
+}
+
 spec fn is_banned_after(sent: Delivery, before: Post, subject: Subject) -> Bool {
   before.aunt.has_banned(subject) or chaperone.announces(sent.inspection.findings.bans, subject)
 }

@@ -100,3 +100,8 @@ pub fn is_judged_alike(aunt: Chaperone, letter: Letter, one: Code, other: Code) 
 pub fn Post.usable(self, meaning: Meaning) -> List<Subject> {
   @code.stand_ins_for(meaning).filter(subject => not @aunt.has_banned(subject))
 }
+
+// The subjects that can still be given a meaning.
+pub fn Post.free_subjects(self) -> List<Subject> {
+  @aunt.permitted().filter(subject => @code.meaning_of(subject) is none)
+}

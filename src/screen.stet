@@ -117,10 +117,12 @@ fn Screen.subjects(edit self, aunt: Chaperone) {
 
 fn Screen.stand_ins(edit self, post: Post, meaning: Meaning) {
   usable = post.usable(meaning).map(subject => marked(post.aunt, subject))
-  words = if usable.is_empty() {
-    "needs a word: {narration.hint(meaning)}"
-  } else {
+  words = if not usable.is_empty() {
     usable.join(", ")
+  } else if post.free_subjects().is_empty() {
+    "no word is left for it"
+  } else {
+    "needs a word: {narration.hint(meaning)}"
   }
 
   @wrap("  {shouted(meaning).pad_end(9)}", words)
@@ -137,6 +139,7 @@ fn Screen.prompt(edit self, game: Game) {
     @paragraph("You are engaged. It only remains to make her blush at the rest.")
   }
 
+  if game.is_short_of_words() { @paragraph("Too few words are left for an engagement.") }
   @invite()
 }
 
