@@ -281,3 +281,14 @@ test "any other \"miss\" is the verb" {
   expect taught("Hens {phrase}") == [(:hen, :longing)]
   expect cost("Hens {phrase}") == 4
 }
+
+test "an improper verb doesn't get by in the past, or with -ing" {
+  typed = "I caressed the turnip, adoring you, and we are eloping and marrying."
+  expect shown(typed) == "I ████████ the turnip, ███████ you, and we are ███████ and ████████."
+  expect first_round(typed).sent.inspection.verdict == :burned
+
+  expect shown("I DESIRED the hen.") == "I ███████ the hen."
+  expect shown("I am caressing the dear hen.") == "I am █████████ the dear hen."
+  expect taught(each("I DESIRED the hen.", "I am caressing the dear hen.")).is_empty()
+  expect shown("The adorable hen is well.") == "The adorable hen is well."
+}
