@@ -31,6 +31,36 @@ test "nor can the other improper words" {
   for word in words.words() { expect is_struck(word) }
 }
 
+const improper_verbs: List<Text> = [
+  "love", "kiss", "embrace", "caress", "adore", "desire", "marry", "elope",
+]
+
+// The plain, -s, past and -ing forms. They go by English spelling, so that a gap in the game's list
+// can't be copied here.
+fn forms_of(verb: Str) -> List<Text> {
+  if verb.strip_suffix("e") is some(stem) { return [verb, "{stem}es", "{stem}ed", "{stem}ing"] }
+  if verb.strip_suffix("y") is some(stem) { return [verb, "{stem}ies", "{stem}ied", "{verb}ing"] }
+  [verb, "{verb}es", "{verb}ed", "{verb}ing"]
+}
+
+test "an improper verb is struck in every form, and counts once toward a burning" {
+  for form in forms_of(each(improper_verbs)) {
+    for written in [form, form.upper_ascii()] {
+      expect (written, is_struck(written)) == (written, true)
+      expect sent("Hens. Passion, {written}.").inspection.verdict == :passed
+      expect sent("Hens. Passion, passion, {written}.").inspection.verdict == :burned
+    }
+  }
+}
+
+test "other words from the same roots are proper" {
+  words = """
+    lovely lovable lovingly kissable embraceable caressingly adorable adoration adorer adoringly
+    desirable desirous unmarried remarry elopement
+    """
+  for word in words.words() { expect sent(word).inspection.page.text() == word }
+}
+
 table hints(meaning: Meaning, is_warm: Bool) -> Str {
   :darling | true  => "dear dearest sweet sweetest precious pet angel eyes smile beautiful lovely handsome"
   :darling | false => "face favorite"
