@@ -7,7 +7,6 @@
 - Should the rules for comparisons look past Evelyn's name? They don't, so "You are, Evelyn, a turnip" isn't a comparison, while "Do you, Evelyn, like turnips?" is one, and makes turnip mean DARLING. Nor do they look past "don't", so "I don't like your hen" makes hen mean DARLING. The owner has asked that these rules stay as they are.
 - Should a disguised spelling of a banned word be struck? "H e n" and "hén" aren't. Nor is a word typed straight after an arrow key, whose code leaves "[Dhen". They're other words to Evelyn too, so they say nothing.
 - Should the periods of "p.m." and of initials be passed over, like a title's? They aren't, since they often do end a sentence. So "Meet me at 9 p.m. with the umbrella" introduces nothing.
-- Should an improper verb be struck in every form, as a hinting verb hints in every form? The list has gaps: *caress, adore, desire, marry* and *elope* are struck, but not *caressed, adoring, desired, marrying* or *eloping*.
 
 ## Rules that must always hold
 1. A banned word never gets through in a later letter, mine or my sweetheart's, in the singular or the plural. No innocent word is struck with it.
@@ -21,6 +20,7 @@
 9. Each hinting verb means the same, and costs the same, in every form.
 10. A wish is granted only by stand-ins that got through, and the screen shows just what Evelyn understood.
 11. Once I'm told that too few words are left, I'm told so at every later prompt, and that game never ends in an engagement.
+12. *Love, kiss, embrace, caress, adore, desire, marry* and *elope* are struck in their plain, -s, past and -ing forms, and each counts toward burning a letter.
 
 ## Other rules that a player would notice
 - The respectable subjects are a fixed list that the player is shown. Only those can be stand-ins, or come under suspicion.

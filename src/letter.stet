@@ -35,9 +35,10 @@ pub const sweetheart_key = "evelyn"
 
 const improper_words = word_set("""
   love loves loved loving lover lovers beloved darling darlings sweetheart sweethearts
-  kiss kisses kissed kissing embrace embraces embraced embracing caress caresses
-  adore adores adored passion passions desire desires longing longings tryst trysts
-  marry marries married marriage marriages wedding weddings elope elopes eloped
+  kiss kisses kissed kissing embrace embraces embraced embracing caress caresses caressed caressing
+  adore adores adored adoring desire desires desired desiring passion passions longing longings
+  marry marries married marrying elope elopes eloped eloping
+  marriage marriages wedding weddings tryst trysts
   """)
 
 const greeting_words = word_set("to oh hello my own very most and")
