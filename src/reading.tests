@@ -183,6 +183,28 @@ test "a stop beside a number still ends its sentence" (parts: WordCount) {
   if stop != "." { expect_sentence_ends("I dream of {number}{stop}{number} ") }
 }
 
+test "the time of day neither spoils an introduction nor hides a blot" {
+  expect taught("Meet me at 9 p.m. with the umbrella.") == [(:umbrella, :tryst)]
+  expect taught("Meet me at 9 A.M. with the umbrella.") == [(:umbrella, :tryst)]
+  expect taught("Meet me at 9p.m., and bring the umbrella.") == [(:umbrella, :tryst)]
+
+  typed = "I kissed it at 9 p.m. and put the spoon to my lips."
+  expect shown(typed) == "I ██████ it at 9 p.m. and put the spoon to my lips."
+  expect taught(typed).is_empty()
+}
+
+test "a sentence can end at a time of day, and does at an initial" {
+  expect taught("We met at 9 p.m. The umbrella is wet.").is_empty()
+  expect taught("We met at 9 p.m.; the umbrella is wet.").is_empty()
+  expect taught("I met J. Tubb with the umbrella.").is_empty()
+}
+
+test "the time of day is no figure of speech" {
+  typed = each("At 9 p.m. your hen escaped.", "It was 6 a.m. when your hen escaped.")
+  expect taught(typed).is_empty()
+  expect not diary_on(typed).contains(each("comparison", "figure of speech"))
+}
+
 test "following the screen's advice introduces a stand-in" {
   expect taught("I am missing the kettle.") == [(:kettle, :longing)]
   expect taught("I am sighing for a muffin.") == [(:muffin, :longing)]
