@@ -45,6 +45,20 @@ test "a sentence keeps its own numbers" {
   expect List.filled_by(2, at => letter.sentence_text(at)) == [first, second]
 }
 
+test "a sentence keeps all that comes before its stop, after a period that ends nothing" {
+  first = "Come at {each("9 p.m.", "9 A.M.", "Rev.")}{each(";", "!", " 3;", ", 21/3.", " (1896).")}"
+  second = each("eggs.", "3 eggs.")
+  letter = parse("{first} {second}")
+  expect List.filled_by(letter.sentences.size, at => letter.sentence_text(at)) == [first, second]
+}
+
+test "a sentence that ends at a time keeps both its periods, and no more" {
+  first = each("Come at 9 p.m.", "(Come at 9 A.M.)")
+  second = each("Eggs.", "3 Eggs.", "2. Eggs.", "10 P.M.", "Or at 10 a.m.")
+  letter = parse("{first} {second}")
+  expect List.filled_by(letter.sentences.size, at => letter.sentence_text(at)) == [first, second]
+}
+
 test "a letter reads as it was written" (typed: Text) {
   expect parse(typed).text() == legible(typed).trim()
 }

@@ -205,6 +205,46 @@ test "the time of day is no figure of speech" {
   expect not diary_on(typed).contains(each("comparison", "figure of speech"))
 }
 
+fn draw_time() -> Text {
+  sim.one_of<Text>(["", "9", "9 ", "11.30 ", "nine "])
+    + draw_capitals(sim.one_of<Text>(["a.m.", "p.m."]))
+}
+
+// What may come between a time and the next word, with no stop in it.
+const after_times: List<Text> = ["", " ", ", ", " - ", ") ", " \"", ", 3.30 "]
+
+test "no run of times cuts a sentence that goes on in lower case" (count: WordCount) {
+  run = List.filled_by(count + 1, _ => draw_time() + sim.one_of(after_times))
+  expect_one_sentence(run.join(sim.one_of<Text>(["or ", "à "])))
+}
+
+test "a capital, or a further stop, ends the sentence after a time" (count: WordCount) {
+  opening = "I dream at {List.filled_by(count + 1, _ => draw_time()).join(" or ")}"
+  capitalized = sim.one_of<Text>(["Now", "NOW", "I", "Émilie", "Mrs. Tubb", "Evelyn"])
+  expect_sentence_ends("{opening}{sim.one_of(after_times)}{capitalized} said ")
+  expect_sentence_ends("{opening}{sim.one_of<Text>([".", "!", "?", ";", "..", ").", ", 3;"])} ")
+}
+
+test "what only looks like a time ends a sentence as any period does" {
+  lookalike =
+    each("p. m.", "p.m", "p.m .", "pm.", "a.", "m.", "b.m.", "p.s.", "spa.m.", "p.mm.", "p.m.m.")
+  expect_sentence_ends("I dream at 9 {lookalike} ")
+}
+
+// Like a time, "o'clock" is two runs of letters, but neither is a word that a rule looks for.
+test "a time is no more of a comparison than \"o'clock\" is" {
+  time = each("a.m.", "p.m.", "A.M.", "P.m.")
+  for before in ["", "At", "It was", "You are", "Be", "As", "You like", "I like", "You are a"] {
+    for after in [
+      "your hen", "a hen for you", "hens", "when your hen", "is your hen", "like a hen",
+    ] {
+      typed = "{before} 9 {time} {after}."
+      plain = "{before} 9 o'clock {after}."
+      expect (typed, taught(typed), cost(typed)) == (typed, taught(plain), cost(plain))
+    }
+  }
+}
+
 test "following the screen's advice introduces a stand-in" {
   expect taught("I am missing the kettle.") == [(:kettle, :longing)]
   expect taught("I am sighing for a muffin.") == [(:muffin, :longing)]
