@@ -6,7 +6,6 @@
 - Should a comma before "Evelyn" rule out a greeting? By the owner's rule it doesn't, so "My kisses, Evelyn, are like muffins on your lips" is two sentences, and introduces muffin in spite of its blot. That strains rules 7 and 8. The change would settle the previous question too, but "My dear, Evelyn," would stop being a greeting.
 - Should the rules for comparisons look past Evelyn's name? They don't, so "You are, Evelyn, a turnip" isn't a comparison, while "Do you, Evelyn, like turnips?" is one, and makes turnip mean DARLING. Nor do they look past "don't", so "I don't like your hen" makes hen mean DARLING. The owner has asked that these rules stay as they are.
 - Should a disguised spelling of a banned word be struck? "H e n" and "hén" aren't. Nor is a word typed straight after an arrow key, whose code leaves "[Dhen". They're other words to Evelyn too, so they say nothing.
-- Should the periods of "p.m." and of initials be passed over, like a title's? They aren't, since they often do end a sentence. So "Meet me at 9 p.m. with the umbrella" introduces nothing.
 
 ## Rules that must always hold
 1. A banned word never gets through in a later letter, mine or my sweetheart's, in the singular or the plural. No innocent word is struck with it.
@@ -34,6 +33,8 @@
 - Only the chaperone makes blots. A typed █ is printed as #, and is only punctuation.
 - A comma, colon or dash after "Evelyn" ends a greeting. It's a greeting if every earlier word of its sentence is an endearment (a hint of DARLING), an improper word, or one of *to, oh, hello, my, own, very, most, and*. A hyphen counts as a dash.
 - The period directly after *Mr, Mrs, Dr, St* or *Rev*, in any capitals, doesn't end a sentence. A further stop does, and so does the period after a number such as "21st".
+- In "a.m." and "p.m.", in any capitals, with both periods and no space inside, the first period ends nothing. The second ends a sentence only if the next word was typed with a capital, even one that's then struck, or there's no next word. A further stop ends it as usual, and so does the period after an initial.
+- The letters of "a.m." and "p.m." never help to make a comparison. They count as two words that mean nothing, like those of "o'clock".
 - "Miss", written just so, is a title if a word with a capital follows it, with only spaces between. It's then neither a hint nor a warm word, even if the name is struck.
 - A sentence introduces at most one stand-in: its first subject that has no meaning yet. Its last hint gives the meaning, and an endearment counts only if there's no other hint.
 - These verbs hint in their plain, -s, past and -ing forms: *miss, ache, yearn, pine, sigh* and *dream* at LONGING, *cherish* at LOVE, *peck* at KISS, *hug, clasp, squeeze, hold* and *wrap* at EMBRACE, *meet* at TRYST, and *vow* at WEDDING. All are warm but *peck, hold, wrap* and *meet*.

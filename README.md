@@ -22,6 +22,7 @@ Evelyn takes the second as "How is my DARLING? I send you an enormous EMBRACE."
 The prompt says "Too few words are left for an engagement" when the meanings that Evelyn's remaining wishes need, and that have no permitted stand-in, outnumber the permitted subjects with no meaning. You can play on, and still grant the wishes that you have words for. The warning only counts words, so a game can be lost before it appears.
 
 Hints and comparisons are found by fixed words and simple grammar, so other phrasings can be missed or misread. The screen tells you what Evelyn understood.
+- After "a.m." or "p.m.", a capital is what begins a new sentence. So "Meet me at 9 p.m. Monday with the umbrella" is read as two, and "We met at 9 p.m. the umbrella is wet" as one.
 
 ## What's proved
 These hold for every letter, yours or Evelyn's.
@@ -52,7 +53,7 @@ These hold for every letter, yours or Evelyn's.
 ## Where the proofs stop
 They cover the calls that return, so they don't rule out a crash. A few indexes and sums are checked at run time. These are only tested:
 - Making what you type legible: dropping invisible characters, underlining and other loose marks, turning fancy letters into plain ones, and a typed █ into #. Also which characters count as letters.
-- Where a sentence ends: after a greeting, but not at a title, in a number, or where you address Evelyn in the middle. Also which sentence gets the punctuation and numbers between two, in the "That is:" text, and which punctuation may come between an *a* and its stand-in there.
+- Where a sentence ends: after a greeting, or between a time and a capital, but not at a title, in a number or a time, or where you address Evelyn in the middle. Also which sentence gets the punctuation and numbers between two, in the "That is:" text, and which punctuation may come between an *a* and its stand-in there.
 - Which words are improper, hints, warm, housekeeping or ways to say *you*, which sentences are comparisons, and which meanings each wish needs.
 - That each hinting verb means and costs the same in every form, and that the title "Miss" isn't one.
 - How much suspicion a letter earns, and how it spreads, which are compared with a plain model.

@@ -122,7 +122,7 @@ fn Chaperone.objects_to(self, word: Word) -> Bool {
   match word.kind {
     :subject(subject) => @has_banned(subject)
     :improper => true
-    :verb(_) | :blot | :ordinary => false
+    :verb(_) | :blot | :time | :ordinary => false
   }
 }
 

@@ -16,9 +16,10 @@ fn is_verb_like(sentence: Sentence, at: Int) -> Bool {
   key_at(sentence, at - 2) is "do" | "would" or key_at(sentence, at + 1) is not "a" | "an"
 }
 
-// This is empty beyond either end of the sentence.
+// This is empty beyond either end of the sentence, and for the letters of "a.m." and "p.m.", which
+// would pass for an article and for the verb in "I'm".
 fn key_at(sentence: Sentence, at: Int) -> Str {
-  if 0 <= at < sentence.words.size { sentence.words[at].key } else { "" }
+  if sentence.words.get(at) is some(word) and word.kind is not :time { word.key } else { "" }
 }
 
 // Finds "round as a turnip" and "you are my own dear turnip", but not "how is my turnip".

@@ -9,6 +9,7 @@ pub type Kind =
   | verb(Verb)  // one of those that hint at something
   | improper    // never fit for a letter, such as "kiss"
   | blot        // inked out
+  | time        // either letter of "a.m." or "p.m."
   | ordinary
 
 pub type Word {
@@ -60,8 +61,16 @@ fn is_used_as_verb(verb: Verb, written: Str, after: Str) -> Bool {
   verb != :long or leading_word(after).equals_no_case_ascii("for")
 }
 
-// `after` is the rest of the letter.
-fn Word.new(gap: Str, written: Str, after: Str) -> Word {
+fn begins_time(word: Word) -> Bool { word.kind is :time and word.key != "m" }
+
+// Tells the letters of "a.m." and "p.m." from those of "a hen" and "I'm".
+fn is_in_time(earlier: [Word], key: Str, after: Str) -> Bool {
+  if key is "a" | "p" { return after.first_bytes(3).equals_no_case_ascii(".m.") }
+  earlier.last() is some(last) and begins_time(last)
+}
+
+// `earlier` is its sentence so far, and `after` is the rest of the letter.
+fn Word.new(earlier: [Word], gap: Str, written: Str, after: Str) -> Word {
   key = unicode.lower(written)
   kind: Kind = if subjects.named(key) is some(subject) {
     :subject(subject)
@@ -69,6 +78,8 @@ fn Word.new(gap: Str, written: Str, after: Str) -> Word {
     :improper
   } else if verbs.named(key) is some(verb) and is_used_as_verb(verb, written, after) {
     :verb(verb)
+  } else if is_in_time(earlier, key, after) {
+    :time
   } else {
     :ordinary
   }
@@ -147,21 +158,26 @@ fn is_decimal_point(gap: Str, at: Size) -> Bool {
     and gap.get(at + 1) is some('0'..='9')
 }
 
-fn find_stop(gap: Str) -> Size? {
+// Whether a period directly after `last` only shortens it, and ends nothing.
+fn is_only_shortened(last: Word, following: Str) -> Bool {
+  if last.kind is not :time { return is_short_title(last) }
+  begins_time(last) or not is_capitalized(following)
+}
+
+// Finds the stop that ends a sentence in the gap after `last`. `following` starts at the next word.
+fn find_stop(last: Word, gap: Str, following: Str) -> Size? {
   for at, byte in gap.bytes {
+    if at == 0 and byte == '.' and is_only_shortened(last, following) { continue }
     if is_stop(Char(byte)) and not is_decimal_point(gap, at) { return at }
   }
 
   none
 }
 
-fn has_stop(gap: Str) -> Bool { find_stop(gap) is not none }
-
-// A title's own period ends nothing. A greeting is a sentence by itself, so that it colors nothing
-// after it.
-fn ends_sentence(earlier: [Word], last: Word, gap: Str) -> Bool {
-  if gap.strip_prefix(".") is some(rest) and is_short_title(last) { return has_stop(rest) }
-  has_stop(gap) or (is_greeting(earlier, last) and gap.chars.any(is_pause))
+// A greeting is a sentence by itself, so that it colors nothing after it.
+fn ends_sentence(earlier: [Word], last: Word, gap: Str, following: Str) -> Bool {
+  find_stop(last, gap, following) is not none
+    or (is_greeting(earlier, last) and gap.chars.any(is_pause))
 }
 
 spec fn is_run(text: Str, of_letters: Bool) -> Bool {
@@ -225,12 +241,13 @@ fn split_sentences(page: Str) -> Letter {
     (gap, from_word) = split_run(rest, of_letters: false)
     (written, after) = split_run(from_word, of_letters: true)
     if words.last() is some(last)
-        and (written.is_empty() or ends_sentence(words[..words.size - 1], last, gap)) {
+        and (written.is_empty() or ends_sentence(words[..words.size - 1], last, gap, from_word)) {
       sentences.push(Sentence { words: replace(edit words, []) })
     }
 
     if written.is_empty() { return Letter { sentences, ending: gap } }
-    words.push(Word(gap, written, after))
+    word = Word(words, gap, written, after)
+    words.push(word)
     rest = after
   }
 }
@@ -262,11 +279,14 @@ pub fn Letter.text(self) -> Text {
 
 // Divides the gap between two sentences into the end of one and the start of the next. That's at
 // its last space, unless the next begins with a number.
-fn divide(gap: Str) -> (Str, Str) {
+fn divide(ended: Sentence, next: Word) -> (Str, Str) {
   // Nothing is lost but one space.
-  claim gap == result.0 + " " + result.1 or (gap == result.0 and result.1 == "")
+  claim next.gap == result.0 + " " + result.1 or (next.gap == result.0 and result.1 == "")
 
-  stop = find_stop(gap) else 0  // A greeting has none.
+  gap: Str = next.gap
+
+  // None is found after a greeting, or after a time if the capital that followed it is struck.
+  stop = find_stop(ended.words[ended.words.size - 1], gap, next.written) else 0
   var cut = stop + (gap.bytes[stop..].find(' ') else return (gap, ""))
   for at in cut..gap.size {
     if gap[at].is_digit() { break }
@@ -280,14 +300,14 @@ fn divide(gap: Str) -> (Str, Str) {
 pub fn Letter.gap_before(self, at: Size, position: Size) -> Str {
   require at < @sentences.size, position < @sentences[at].words.size
 
-  gap = @sentences[at].words[position].gap
-  if position == 0 and at > 0 { divide(gap).1 } else { gap }
+  word = @sentences[at].words[position]
+  if position == 0 and at > 0 { divide(@sentences[at - 1], word).1 } else { word.gap }
 }
 
 // The punctuation that ends a sentence.
 pub fn Letter.gap_after(self, at: Size) -> Str {
   next = @sentences.get(at + 1) else return @ending
-  divide(next.words[0].gap).0
+  divide(@sentences[at], next.words[0]).0
 }
 
 pub fn Word.subject(self) -> Subject? {
