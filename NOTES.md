@@ -34,6 +34,7 @@
 - A comma, colon or dash after "Evelyn" ends a greeting. It's a greeting if every earlier word of its sentence is an endearment (a hint of DARLING), an improper word, or one of *to, oh, hello, my, own, very, most, and*. A hyphen counts as a dash.
 - The period directly after *Mr, Mrs, Dr, St* or *Rev*, in any capitals, doesn't end a sentence. A further stop does, and so does the period after a number such as "21st".
 - In "a.m." and "p.m.", in any capitals, with both periods and no space inside, the first period ends nothing. The second ends a sentence only if the next word was typed with a capital, even one that's then struck, or there's no next word. A further stop ends it as usual, and so does the period after an initial.
+- By rule 7, that capital ends nothing if it follows a comma, colon or dash and addresses Evelyn, as in "at 9 p.m., Evelyn, with the umbrella". An address is any titles or words that fit a greeting, then "Evelyn", and then a comma, colon, dash or stop, or the letter's end.
 - The letters of "a.m." and "p.m." never help to make a comparison. They count as two words that mean nothing, like those of "o'clock".
 - "Miss", written just so, is a title if a word with a capital follows it, with only spaces between. It's then neither a hint nor a warm word, even if the name is struck.
 - A sentence introduces at most one stand-in: its first subject that has no meaning yet. Its last hint gives the meaning, and an endearment counts only if there's no other hint.

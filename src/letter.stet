@@ -132,14 +132,14 @@ fn legible(typed: Str) -> Text {
   without_loose_marks(unicode.nfc(page))
 }
 
-fn fits_greeting(word: Word) -> Bool {
-  word.kind is :improper or meanings.is_endearment(word.key) or greeting_words.has(word.key)
+fn fits_greeting(key: Str) -> Bool {
+  improper_words.has(key) or meanings.is_endearment(key) or greeting_words.has(key)
 }
 
 // Finds "My dear Evelyn", but not "My heart, Evelyn". Searching backward stops at the last
 // "Evelyn", so a long sentence isn't read again for each one.
 fn is_greeting(earlier: [Word], last: Word) -> Bool {
-  last.key == sweetheart_key and earlier.last_where(word => not fits_greeting(word)) is none
+  last.key == sweetheart_key and earlier.last_where(word => not fits_greeting(word.key)) is none
 }
 
 // The "st" of "21st" is a word too, but it isn't a saint.
@@ -158,16 +158,36 @@ fn is_decimal_point(gap: Str, at: Size) -> Bool {
     and gap.get(at + 1) is some('0'..='9')
 }
 
-// Whether a period directly after `last` only shortens it, and ends nothing.
-fn is_only_shortened(last: Word, following: Str) -> Bool {
+// Finds "Evelyn," and "Dear Miss Evelyn!", but not "Evelyn says".
+fn starts_with_address(text: Str) -> Bool {
+  var rest = text
+  loop {
+    (written, after) = split_run(rest, of_letters: true)
+    (gap, following) = split_run(after, of_letters: false)
+    key = unicode.lower(written)
+    is_last = following.is_empty() or (gap.chars.any(is_stop) and not short_titles.has(key))
+    if key == sweetheart_key { return is_last or gap.chars.any(is_pause) }
+    if is_last or not (fits_greeting(key) or short_titles.has(key) or key == "miss") {
+      return false
+    }
+
+    rest = following
+  }
+}
+
+// Whether the period that begins this gap only shortens `last`, and ends nothing.
+fn is_only_shortened(last: Word, gap: Str, following: Str) -> Bool {
   if last.kind is not :time { return is_short_title(last) }
-  begins_time(last) or not is_capitalized(following)
+  if begins_time(last) or not is_capitalized(following) { return true }
+
+  // Addressing Evelyn never cuts a sentence, even with a capital.
+  gap.chars.any(is_pause) and starts_with_address(following)
 }
 
 // Finds the stop that ends a sentence in the gap after `last`. `following` starts at the next word.
 fn find_stop(last: Word, gap: Str, following: Str) -> Size? {
   for at, byte in gap.bytes {
-    if at == 0 and byte == '.' and is_only_shortened(last, following) { continue }
+    if at == 0 and byte == '.' and is_only_shortened(last, gap, following) { continue }
     if is_stop(Char(byte)) and not is_decimal_point(gap, at) { return at }
   }
 

@@ -225,6 +225,30 @@ test "a capital, or a further stop, ends the sentence after a time" (count: Word
   expect_sentence_ends("{opening}{sim.one_of<Text>([".", "!", "?", ";", "..", ").", ", 3;"])} ")
 }
 
+test "addressing Evelyn after a time and a pause doesn't cut the sentence" {
+  pause = each(pauses)
+  name = each("Evelyn", "EVELYN", "my dear Evelyn", "My own Evelyn", "Miss Evelyn", "Dr. Evelyn")
+  expect_one_sentence("at 9 p.m.{pause}{name}{pause}")
+  expect taught("A hen like that at 9 p.m.{pause}{name}{each("", ".", "! Well")}")
+    == [(:hen, :darling)]
+}
+
+test "a blot in such an address is in the sentence too" {
+  expect taught("Meet the umbrella at 9 p.m., Darling Evelyn.").is_empty()
+}
+
+test "any other \"Evelyn\" after a time is in a new sentence" {
+  rest = each(
+    " Evelyn,",
+    " Dear Evelyn,",
+    ", Evelyn says",
+    ", Evelyn's aunt says",
+    ", Oh my! Evelyn,",
+    ", Ask Evelyn,",
+  )
+  expect_sentence_ends("I dream at 9 p.m.{rest} ")
+}
+
 test "what only looks like a time ends a sentence as any period does" {
   lookalike =
     each("p. m.", "p.m", "p.m .", "pm.", "a.", "m.", "b.m.", "p.s.", "spa.m.", "p.mm.", "p.m.m.")

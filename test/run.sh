@@ -40,3 +40,7 @@ done
 # This sentence begins like a greeting, and then addresses Evelyn over and over.
 { yes dear | head -n 100000; echo hen; yes Evelyn, | head -n 100000; } | tr '\n' ' ' | "$PROGRAM" > out
 expect_text '"hen" now means DARLING.'
+
+# This one has to look ahead for Evelyn's name after each time of day.
+{ echo hen; yes '9 p.m., My dear Evelyn,' | head -n 40000; } | tr '\n' ' ' | "$PROGRAM" > out
+expect_text '"hen" now means DARLING.'
