@@ -1,11 +1,7 @@
 # Notes
 
 ## Open questions
-- Should more words be allowed in a greeting? "Dear Miss Evelyn," and "Good morning, dear Evelyn," aren't greetings by the rule below, so their "dear" makes a subject in the words that follow mean DARLING.
-- Is every hint of DARLING an endearment? Here it is, even *eyes, smile* and *face*, so "My eyes, Evelyn, are like puddles" begins with a greeting, and introduces nothing.
-- Should a comma before "Evelyn" rule out a greeting? By the owner's rule it doesn't, so "My kisses, Evelyn, are like muffins on your lips" is two sentences, and introduces muffin in spite of its blot. That strains rules 7 and 8. The change would settle the previous question too, but "My dear, Evelyn," would stop being a greeting.
-- Should the rules for comparisons look past Evelyn's name? They don't, so "You are, Evelyn, a turnip" isn't a comparison, while "Do you, Evelyn, like turnips?" is one, and makes turnip mean DARLING. Nor do they look past "don't", so "I don't like your hen" makes hen mean DARLING. The owner has asked that these rules stay as they are.
-- Should a disguised spelling of a banned word be struck? "H e n" and "hén" aren't. Nor is a word typed straight after an arrow key, whose code leaves "[Dhen". They're other words to Evelyn too, so they say nothing.
+None.
 
 ## Rules that must always hold
 1. A banned word never gets through in a later letter, mine or my sweetheart's, in the singular or the plural. No innocent word is struck with it.
@@ -30,8 +26,13 @@
 - A sentence ends at `.`, `!`, `?` or `;`, or after a greeting. The point in a number, such as "3.30" or " .5", ends nothing.
 - A word is a run of letters, and no kind of apostrophe is a letter. Invisible and control characters are dropped, and so is every mark on a Latin letter, such as an underline or a slash, unless it makes an accented letter.
 - Fancy letters and stops, such as "ｈ", "ⓗ" and "…", are read and printed as plain ones. Symbols and numerals such as "™" and "½" stay as they are, and are no part of a word.
+- A disguised spelling is another word, which isn't struck and says nothing to Evelyn. That goes for "h e n", "hén", and a word typed straight after an arrow key, whose code leaves "[Dhen".
 - Only the chaperone makes blots. A typed █ is printed as #, and is only punctuation.
 - A comma, colon or dash after "Evelyn" ends a greeting. It's a greeting if every earlier word of its sentence is an endearment (a hint of DARLING), an improper word, or one of *to, oh, hello, my, own, very, most, and*. A hyphen counts as a dash.
+- No other word fits a greeting. "Dear Miss Evelyn," and "Good morning, dear Evelyn," aren't greetings, so their "dear" makes a subject in the words that follow mean DARLING.
+- Whatever fits that rule is a greeting, and not an address in the middle of a sentence, even with a comma before "Evelyn". So "My kisses, Evelyn, are like muffins on your lips" is two sentences, and the second introduces muffin.
+- Every hint of DARLING is an endearment, even *eyes, smile* and *face*. So "My eyes, Evelyn, are like puddles" begins with a greeting, and introduces nothing.
+- The rules for comparisons don't look past Evelyn's name, or past "don't". So "You are, Evelyn, a turnip" isn't a comparison, while "Do you, Evelyn, like turnips?" and "I don't like your hen" are.
 - The period directly after *Mr, Mrs, Dr, St* or *Rev*, in any capitals, doesn't end a sentence. A further stop does, and so does the period after a number such as "21st".
 - In "a.m." and "p.m.", in any capitals, with both periods and no space inside, the first period ends nothing. The second ends a sentence only if the next word was typed with a capital, even one that's then struck, or there's no next word. A further stop ends it as usual, and so does the period after an initial.
 - By rule 7, that capital ends nothing if it follows a comma, colon or dash and addresses Evelyn, as in "at 9 p.m., Evelyn, with the umbrella". An address is any titles or words that fit a greeting, then "Evelyn", and then a comma, colon, dash or stop, or the letter's end.

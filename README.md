@@ -16,12 +16,13 @@ Evelyn takes the second as "How is my DARLING? I send you an enormous EMBRACE."
 
 - **Introduce** a stand-in by comparing it to Evelyn or to an older stand-in, or by putting it in a sentence with a hint such as *lips*, *heart* or *midnight*. It speaks from the next letter on.
 - **She suspects** words that are repeated, or that share a sentence with a warm word, a comparison, a blot or a subject from another topic. Her doubts spread to related words. Evelyn's letters count too.
-- **A banned word** is struck from every later letter, in the singular and the plural.
+- **A banned word** is struck from every later letter, in the singular and the plural. A disguised spelling, such as "h e n" or "hén", is another word. It isn't struck, and says nothing to Evelyn.
 - `/help` gives advice, `/code` lists your stand-ins, `/diary` shows the diary so far, and `/quit` or the end of input stops. Nothing is saved.
 
 The prompt says "Too few words are left for an engagement" when the meanings that Evelyn's remaining wishes need, and that have no permitted stand-in, outnumber the permitted subjects with no meaning. You can play on, and still grant the wishes that you have words for. The warning only counts words, so a game can be lost before it appears.
 
 Hints and comparisons are found by fixed words and simple grammar, so other phrasings can be missed or misread. The screen tells you what Evelyn understood.
+- A greeting is a sentence of its own, and whatever looks like one is one, even "My kisses, Evelyn,". So "My kisses, Evelyn, are like muffins on your lips" is misread as two sentences, and introduces muffin in spite of its blot.
 - After "a.m." or "p.m.", a capital is what begins a new sentence. So "Meet me at 9 p.m. Monday with the umbrella" is read as two, and "We met at 9 p.m. the umbrella is wet" as one. You can still address Evelyn there, if you set the name off: "at 9 p.m., Evelyn, with the umbrella".
 
 ## What's proved

@@ -98,3 +98,12 @@ test "a slash through each letter, or a bar under it, is like underlining" {
 test "a symbol neither hides a banned word nor changes a number" {
   expect shown(after_banning("hen"), "hen™ №hen 1½ eggs") == "███™ №███ 1½ eggs"
 }
+
+test "a disguised spelling is another word, to both readers" {
+  typed = "An egg, and my {each("h e n", "hén")}."
+  expect shown(after_banning("hen"), typed) == typed
+
+  var game = Game()
+  _ = game.play("You are a hen.")
+  expect game.play(typed).sent.said.is_empty()
+}

@@ -123,6 +123,15 @@ test "one other word, anywhere before the name, makes it no greeting" (count: Wo
 
 expect taught("Dear Evelyn's hen is well.") == [(:hen, :darling)]
 
+test "greetings and comparisons go by their rules, even where those misread a letter" {
+  expect taught("My kisses, Evelyn, are like muffins on your lips.") == [(:muffin, :kiss)]
+  expect taught("My eyes, Evelyn, are like puddles.").is_empty()
+  expect taught("Dear Miss Evelyn, the hens are well.") == [(:hen, :darling)]
+  expect taught("You are, Evelyn, a turnip.").is_empty()
+  expect taught("Do you, Evelyn, like turnips?") == [(:turnip, :darling)]
+  expect taught("I don't like your hen.") == [(:hen, :darling)]
+}
+
 test "a title's period doesn't spoil an introduction" {
   expect taught("I held Mrs. Tubb's umbrella all evening.") == [(:umbrella, :embrace)]
   expect taught("My heart is like MR. Tubb's cabbage.") == [(:cabbage, :love)]
