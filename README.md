@@ -49,6 +49,7 @@ These hold for every letter, yours or Evelyn's.
 - The current wish is granted just if your letter is passed, and has a permitted stand-in from an earlier letter for each of its meanings. Nothing else advances the courtship.
 - Evelyn answers every letter that isn't returned, while a subject is left.
 - The game has an ending just when every subject is banned, and the wishes that were granted decide which.
+- Too few words are left just when the meanings that are still needed, and have no permitted stand-in, outnumber the permitted subjects with no meaning. Once that's so, it's so after every later round, and the game doesn't end in an engagement.
 - Working out a round never loops forever.
 
 ## Where the proofs stop
@@ -57,7 +58,8 @@ They cover the calls that return, so they don't rule out a crash. A few indexes 
 - Where a sentence ends: after a greeting, or between a time and a capital, but not at a title, in a number or a time, or where you address Evelyn in the middle. Also which sentence gets the punctuation and numbers between two, in the "That is:" text, and which punctuation may come between an *a* and its stand-in there.
 - Which words are improper, hints, warm, housekeeping or ways to say *you*, which sentences are comparisons, and which meanings each wish needs.
 - That each hinting verb means and costs the same in every form, and that the title "Miss" isn't one.
+- That every form of the eight improper verbs is improper, and that "a.m." and "p.m." make no comparison.
 - How much suspicion a letter earns, and how it spreads, which are compared with a plain model.
 - What Evelyn and the diary say, and that a reply is never returned or burned.
-- That the screen shows each letter, its "That is:" text and its reports as they were worked out.
+- That the screen shows each letter, its "That is:" text and its reports as they were worked out. Also that the prompt gives its warning just when too few words are left, and whether a meaning "needs a word" or has none left.
 - That careful writing can win, and that every exchange brings the end nearer, even if all your subjects are struck.

@@ -9,6 +9,8 @@ import ./post { Delivery, Post }
 import ./subjects { Subject }
 import ./sweetheart { Sweetheart }
 
+part shortfall
+
 pub type Game {
   pub readonly post: Post,
   pub readonly courtship: Courtship,
@@ -43,6 +45,8 @@ pub fn Game.ending(self) -> Ending? {
       and (ending == :unspoken) == (@courtship.granted < 3)
   }
 
+  claim if @shortfall() > 0 { result != :engaged }
+
   if not @post.aunt.permitted().is_empty() { return none }
   if @courtship.wish() is none { return :engaged }
   if @courtship.granted > Int(Wish.declaration) { :unfinished } else { :unspoken }
@@ -51,10 +55,18 @@ pub fn Game.ending(self) -> Ending? {
 // Whether too few words are left for an engagement. This only counts them, so a game can be lost
 // without it.
 pub fn Game.is_short_of_words(self) -> Bool {
+  claim result == (@shortfall() > 0)
+
   lacking = Meaning.all.count(meaning => {
     @courtship.still_needs(meaning) and @post.usable(meaning).is_empty()
   })
 
+  prove every meaning: Meaning {
+    @lacks(meaning) == (@courtship.still_needs(meaning) and @post.usable(meaning).is_empty())
+  }
+
+  prove lacking == Meaning.all.count(meaning => @lacks(meaning))
+  prove @post.free_subjects().size == Subject.all.count(subject => @is_free(subject))
   lacking > @post.free_subjects().size
 }
 
@@ -137,6 +149,9 @@ pub fn Game.play(edit self, typed: Str) -> Round {
 
   claim @courtship.granted == old @courtship.granted + if result.granted is none { 0 } else { 1 }
 
+  // A shortage of words is never made up, so the warning is final.
+  claim @shortfall() >= (old self).shortfall()
+
   sent = @post.send(letter.parse(typed))
   if sent.inspection.verdict == :returned {
     return Round { sent, granted: none, reply: none, entry: none }
@@ -157,5 +172,7 @@ pub fn Game.play(edit self, typed: Str) -> Round {
     reply = delivery
   }
 
-  Round { sent, granted, reply, entry: @diary.write(inspections, @post.aunt) }
+  entry = @diary.write(inspections, @post.aunt)
+  proof shortfall_never_falls(old self, self)
+  Round { sent, granted, reply, entry }
 }

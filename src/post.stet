@@ -98,10 +98,14 @@ pub fn is_judged_alike(aunt: Chaperone, letter: Letter, one: Code, other: Code) 
 
 // The stand-ins for a meaning that can still be written.
 pub fn Post.usable(self, meaning: Meaning) -> List<Subject> {
+  claim result.is_empty() == every subject: Subject {
+    @code.meaning_of(subject) != meaning or @aunt.has_banned(subject)
+  }
+
   @code.stand_ins_for(meaning).filter(subject => not @aunt.has_banned(subject))
 }
 
 // The subjects that can still be given a meaning.
 pub fn Post.free_subjects(self) -> List<Subject> {
-  @aunt.permitted().filter(subject => @code.meaning_of(subject) is none)
+  Subject.all.filter(subject => @code.meaning_of(subject) is none and not @aunt.has_banned(subject))
 }
