@@ -65,7 +65,6 @@ pub fn Game.is_short_of_words(self) -> Bool {
     @lacks(meaning) == (@courtship.still_needs(meaning) and @post.usable(meaning).is_empty())
   }
 
-  prove lacking == Meaning.all.count(meaning => @lacks(meaning))
   prove @post.free_subjects().size == Subject.all.count(subject => @is_free(subject))
   lacking > @post.free_subjects().size
 }

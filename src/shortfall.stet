@@ -44,8 +44,6 @@ proof fn shortfall_never_falls(before: Game, after: Game) {
   supplied = Meaning.all.filter(meaning => before.lacks(meaning) and not after.lacks(meaning))
   spent = Subject.all.filter(subject => before.is_free(subject) and not after.is_free(subject))
   given = spent.map(subject => after.post.code.meaning_of(subject))
-  prove Meaning.all.all_distinct(meaning => some(meaning))
-  prove supplied.all_distinct(meaning => some(meaning))
   prove every subject: Subject {
     if before.is_free(subject) and after.post.code.meaning_of(subject) is not none {
       spent.has(subject)
