@@ -1,7 +1,7 @@
 # Notes
 
 ## Open questions
-None.
+- Is *for* spoken for? The ticket's list of words that the rules already read doesn't name it, but it's what makes "long for" a hint. It's refused for now. If it could be banned, the chaperone would find "long ███" warm or not by what's under the blot, against rule 2.
 
 ## Rules that must always hold
 1. A banned word never gets through in a later letter, mine or my sweetheart's, in the singular or the plural. No innocent word is struck with it.
@@ -16,9 +16,12 @@ None.
 10. A wish is granted only by stand-ins that got through, and the screen shows just what Evelyn understood.
 11. Once I'm told that too few words are left, I'm told so at every later prompt, and that game never ends in an engagement.
 12. *Love, kiss, embrace, caress, adore, desire, marry* and *elope* are struck in their plain, -s, past and -ing forms, and each counts toward burning a letter.
+13. A swap changes only how one subject is spelled, and a refused one changes nothing.
+14. No spelling ever belongs to two places in the table in one game.
+15. Every rule here holds for my own words, as it does for the original subjects.
 
 ## Other rules that a player would notice
-- The respectable subjects are a fixed list that the player is shown. Only those can be stand-ins, or come under suspicion.
+- The respectable subjects are the words now in the 24 places of the table that the player is shown. Only those can be stand-ins, or come under suspicion.
 - A game ends when every subject is banned, and it's won if the sweethearts are engaged by then.
 - The letter that gets a word banned still carries it. The reply to that letter doesn't.
 - A letter with no subject from the list is returned, and costs nothing.
@@ -47,10 +50,27 @@ None.
 - In the "That is:" text, a number that begins a sentence goes with that sentence. An *a* or *an* is fitted to a meaning only across a space and any opening quotes, brackets, `*` or `_`.
 - Evelyn has seven wishes, in order. A letter grants at most one, and has to say all of it.
 - A subject is free if it's permitted and has no meaning. While none is, a meaning with no permitted stand-in shows "no word is left for it" in place of "needs a word" and its advice, at the prompt and in `/code`.
-- The prompt is the table of subjects and the current wish, which follow each letter. A command or a blank line doesn't repeat it, or its warning that too few words are left.
+- The prompt is the table of subjects and the current wish, which follow each letter and each swap that's made. Any other command or a blank line doesn't repeat it, or its warning that too few words are left.
 - Evelyn may use a word that the player's last letter got banned, and it's struck. From the next reply on, Evelyn offers a new word for a lost meaning that the current wish needs, one to a letter.
-- Evelyn's small talk costs only its mention and any repeat.
+- Evelyn's small talk costs only its mention and any repeat, unless its fixed wording has one of my words.
 - There are three endings: engaged, parted after the declaration, and parted before it.
 - A diary entry never names a subject that's banned by then. Earlier entries stay as she wrote them.
 - The diary finds nothing to object to only on a day when she has struck and burned nothing.
-- The same letters always give the same game. The commands also work without their slash.
+- The same letters always give the same game. The commands also work without their slash, except for `/swap`, which is then a letter.
+
+### Words of my own
+- `/swap OLD NEW` or `/swap OLD NEW PLURAL` works in any capitals, and any number of times. OLD is any spelling of a subject now on the list. It prints `"rose" (roses) takes the place of "parsnip".`, in lower case, and then the whole prompt. No day passes.
+- The new word has the old one's place, topic, relatives and suspicion, and is a repeat wherever the old one would be. The old one is then an ordinary word.
+- A word's spellings are its singular, its plural, and its singular with an *s*. With no PLURAL, *es* is added after *s, x, z, ch* or *sh*, *y* after a consonant becomes *ies*, and otherwise *s* is added. A word takes *an* just if it begins with *a, e, i, o* or *u*.
+- One of the original 24 always has its own plural, incident and euphemism. A PLURAL that's typed for it has to be 3 to 12 letters, and is otherwise ignored.
+- A plural that's the same as its singular, such as "sheep", is taken as the singular in the "That is:" text.
+- A refusal doesn't repeat the prompt. It's the first of these that applies:
+  1. The wrong number of words, a NEW that isn't 3 to 10 letters from a to z, or a PLURAL that isn't 3 to 12: "Type /swap OLD NEW, or /swap OLD NEW PLURAL.", and then those limits.
+  2. OLD isn't a subject: "That isn't on the list."
+  3. OLD is marked, is banned or has a meaning: "It's too late to change that one."
+  4. A spelling of NEW is improper: "Aunt Honoria will not hear of it."
+  5. A spelling of NEW belongs to another place, or has done in this game. Or it's a command's name, a hint, a form of a hinting verb, the *for* of "long for", a warm or housekeeping word, a way to say *you*, a title, or a word that helps to decide a comparison or a greeting: "That word is spoken for."
+- Evelyn passes over a stock line whose fixed wording has any spelling of a word of mine that's in the table, banned or not, even if that means repeating another line. If every line for the purpose has one, they take turns as usual. The word then counts like any mention, so it can take the meaning that Evelyn was offering, and it's struck if it's banned.
+- For a word of mine, each place has a second incident and euphemism, which suit its topic and don't describe its original subject. No two words in a game share either.
+- A banned word of mine is struck wherever the diary's own wording happens to have it. The headings, the notices, the endings and the narration of a granted wish are never struck or reworded.
+- The opening, `/help` and the notice on a returned letter tell of `/swap`. The answer to an unknown command lists only the other four.
