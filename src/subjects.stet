@@ -9,7 +9,8 @@ pub table Topic | title: Str {
   poultry       | "Poultry"
 }
 
-// A case's name is its singular.
+// A subject is a place in the table. A case's name and plural are those that a game starts with, so
+// ask the game's Lexicon how it's spelled now.
 pub table Subject | plural: Str  | topic: Topic {
   turnip          | "turnips"    | :vegetables
   parsnip         | "parsnips"   | :vegetables
@@ -51,7 +52,7 @@ pub spec fn Subject.is_spelled(self, word: [u8]) -> Bool {
   word == @name or word == english_plural(@name) or word == @name + "s"
 }
 
-// Takes a word in lower case.
+// Takes a word in lower case, and knows only the original spellings.
 pub fn named(word: Str) -> Subject? {
   // Each subject is known by its singular and its plurals, and by no other word.
   claim every subject: Subject { (result == subject) == subject.is_spelled(word) }
@@ -65,7 +66,7 @@ pub fn named(word: Str) -> Subject? {
   none
 }
 
-// This is right for the subjects and their meanings, though not for all of English.
+// This is right for the original subjects and their meanings, though not for all of English.
 pub fn article_for(noun: Str) -> Str {
   if noun.get(0) is some('a' | 'e' | 'i' | 'o' | 'u') { "an" } else { "a" }
 }
