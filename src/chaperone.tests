@@ -1,4 +1,4 @@
-import ./letter { parse }
+import ./originals { parse }
 
 fn Chaperone.peruse(edit self, typed: Str) -> Findings { @inspect(parse(typed)).findings }
 

@@ -1,4 +1,6 @@
-import ./letter { parse }
+import ./lexicon { Lexicon }
+import ./noun { Noun }
+import ./originals { parse }
 
 // Returns what the last of these letters introduces.
 fn taught(letters: [Str]) -> List<(Subject, Meaning)> {
@@ -85,4 +87,12 @@ test "an article is made to fit across an opening quote, and not across a number
   for gap in [": ", ", ", "-", " - ", "—", ") ", "\" ", "/", " & ", " 3 ", " 8-", "1 ", " ½ "] {
     expect glossed(introduction, "{wrong}{gap}hen") == "{wrong}{gap}{noun}"
   }
+}
+
+test "a respelled subject is read in its own singular and plurals" {
+  var lexicon = Lexicon(), code = Code()
+  lexicon.respell(:hen, Noun("mouse", "mice"))
+  _ = code.learn(letter.parse("I held a mouse.", lexicon))
+  expect code.gloss(letter.parse("A Mouse, MICE, mouses, a hen.", lexicon))
+    == "An EMBRACE, EMBRACES, EMBRACES, a hen."
 }

@@ -1,5 +1,6 @@
 // Spots a comparison by its grammar, which the chaperone and the sweetheart can both see.
 import ./letter { Sentence, word_set }
+import ./lexicon { Lexicon }
 
 const likening_words = word_set("""
   than resemble resembles resembled remind reminds reminded compare compares compared liken likens
@@ -59,7 +60,7 @@ test "similes and metaphors are comparisons" {
     "Shall I compare thee to a hassock",
     "You are fairer than cabbages",
   )
-  expect is_comparison(letter.parse(typed).sentences[0])
+  expect is_comparison(letter.parse(typed, Lexicon()).sentences[0])
 }
 
 test "plain talk isn't" {
@@ -75,5 +76,5 @@ test "plain talk isn't" {
     "The hen is a good layer, you know",
     "The hen is a",
   )
-  expect not is_comparison(letter.parse(typed).sentences[0])
+  expect not is_comparison(letter.parse(typed, Lexicon()).sentences[0])
 }

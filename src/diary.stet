@@ -1,6 +1,7 @@
 // Aunt Honoria's diary. Like her, it's given only what was on the page.
 import ./chaperone { Chaperone, Charge, Inspection }
 import ./letter
+import ./lexicon { Lexicon }
 import ./recollections { euphemism, moods, reassurances }
 import ./subjects { Subject, Topic }
 
@@ -15,8 +16,8 @@ pub type Diary { pub readonly entries: List<Entry> = [], last_mood: Int? = none 
 pub fn Diary.new() -> Diary { Diary {} }
 
 // Gives the gravest reason for a charge, so that the player can learn what she looks for.
-fn complaint(charge: Charge, turn: Size) -> Text? {
-  many = charge.subject.plural
+fn complaint(charge: Charge, turn: Size, lexicon: Lexicon) -> Text? {
+  many = lexicon.plural(charge.subject)
   oddity = charge.oddities.max_by(each => each.points()) else {
     if not charge.is_repeated { return none }
     return ["More {many}. Nobody needs so many.", "I seem to hear of nothing but {many}."][turn % 2]
@@ -34,7 +35,7 @@ fn complaint(charge: Charge, turn: Size) -> Text? {
       "Another figure of speech, with {many} in it. That is how Byron began.",
     ][turn % 2]
     :stray(other) =>
-      "I cannot think of any honest business that {many} could have with {other.plural}."
+      "I cannot think of any honest business that {many} could have with {lexicon.plural(other)}."
   }
 }
 
@@ -65,15 +66,20 @@ fn passing_remark(letters: [Inspection], turn: Size) -> Text {
 }
 
 // This is none once she can't order vegetables at all.
-fn vegetable_order(aunt: Chaperone) -> Text? {
+fn vegetable_order(aunt: Chaperone, lexicon: Lexicon) -> Text? {
   vegetables = Topic.vegetables.subjects()
   if vegetables.all(each => aunt.has_banned(each)) { return none }
-  names = vegetables.map(each => if aunt.has_banned(each) { euphemism(each) } else { each.plural })
+  names = vegetables.map(each => if aunt.has_banned(each) {
+    euphemism(each)
+  } else {
+    lexicon.plural(each)
+  })
+
   "To order from Tubb's: {names.join(", ")}."
 }
 
 // Writes up a day's letters. `aunt` is as they have left her.
-pub fn Diary.write(edit self, letters: [Inspection], aunt: Chaperone) -> Entry {
+pub fn Diary.write(edit self, letters: [Inspection], aunt: Chaperone, lexicon: Lexicon) -> Entry {
   turn = @entries.size
   banned = letters.flat_map(each => each.findings.bans.map(ban => ban.subject))
   charges = letters.flat_map(each => each.findings.charges)
@@ -81,7 +87,7 @@ pub fn Diary.write(edit self, letters: [Inspection], aunt: Chaperone) -> Entry {
 
   open_charges = charges.filter(charge => not aunt.has_banned(charge.subject))
   if open_charges.max_by(charge => charge.points) is some(worst)
-      and complaint(worst, turn) is some(text) {
+      and complaint(worst, turn, lexicon) is some(text) {
     paragraphs.push(text)
   }
 
@@ -96,12 +102,12 @@ pub fn Diary.write(edit self, letters: [Inspection], aunt: Chaperone) -> Entry {
 
   if paragraphs.is_empty() { paragraphs.push(passing_remark(letters, turn)) }
   is_order_due = turn == 0 or banned.any(subject => subject.topic == :vegetables)
-  if is_order_due and vegetable_order(aunt) is some(order) { paragraphs.push(order) }
+  if is_order_due and vegetable_order(aunt, lexicon) is some(order) { paragraphs.push(order) }
 
   // A complaint can name a second subject, which may have been banned since.
   entry = Entry {
     day: days[turn % days.size],
-    paragraphs: paragraphs.map(text => aunt.strike(letter.parse(text)).text()),
+    paragraphs: paragraphs.map(text => aunt.strike(letter.parse(text, lexicon)).text()),
   }
 
   @entries.push(entry)

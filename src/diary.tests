@@ -1,9 +1,11 @@
+import ./originals
+
 // Returns the diary's entry for the last of these letters.
 fn entry_after(letters: [Text]) -> Text {
   var aunt = Chaperone(), diary = Diary(), text = ""
   for typed in letters {
-    inspection = aunt.inspect(letter.parse(typed))
-    text = diary.write([inspection], aunt).paragraphs.join("\n")
+    inspection = aunt.inspect(originals.parse(typed))
+    text = diary.write([inspection], aunt, Lexicon()).paragraphs.join("\n")
   }
 
   text
@@ -34,14 +36,14 @@ test "she's reassured only on a day when she has used neither the ink nor the fi
   mine = each(additions)
   reply = each(additions)
   var aunt = Chaperone(), diary = Diary()
-  _ = diary.write([aunt.inspect(letter.parse(wearing_out([:hen])))], aunt)
+  _ = diary.write([aunt.inspect(originals.parse(wearing_out([:hen])))], aunt, Lexicon())
 
-  sent = aunt.inspect(letter.parse("A cloud. {mine}"))
-  answered = aunt.inspect(letter.parse("A hymn. {reply}"))
-  entry = diary.write([sent, answered], aunt).paragraphs.join(" ")
+  sent = aunt.inspect(originals.parse("A cloud. {mine}"))
+  answered = aunt.inspect(originals.parse("A hymn. {reply}"))
+  entry = diary.write([sent, answered], aunt, Lexicon()).paragraphs.join(" ")
   expect reassurances.has(entry) == (mine == "" and reply == "")
   expect entry.contains("tongs") == (mine + reply).contains("kiss, kiss")
-  expect not entry.is_empty() and letter.parse(entry).subjects().is_empty()
+  expect not entry.is_empty() and originals.parse(entry).subjects().is_empty()
 }
 
 test "ordering vegetables gets harder, and then impossible" {
@@ -58,7 +60,7 @@ test "every ban is recorded, and never by its name" {
   subject = each(Subject.all)
   entry = entry_after([wearing_out([subject])])
   expect entry.contains(recollections.incident(subject))
-  expect not letter.parse(entry).subjects().has(subject)
+  expect not originals.parse(entry).subjects().has(subject)
 }
 
 test "a banned word is struck even from a complaint about another" {

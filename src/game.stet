@@ -91,11 +91,18 @@ pub fn Game.play(edit self, typed: Str) -> Round {
   claim terminates
   claim chaperone.forgets_nothing(old @post.aunt, @post.aunt)
   claim code.keeps_meanings(old @post.code, @post.code)
+  claim identical(@post.lexicon, old @post.lexicon)
 
   // My letter loses its banned and improper words, and no others.
-  claim chaperone.is_struck(result.sent.inspection.page, letter.parse(typed), old @post.aunt)
+  claim chaperone.is_struck(
+    result.sent.inspection.page,
+    letter.parse(typed, @post.lexicon),
+    old @post.aunt,
+  )
   claim every subject: Subject {
-    if (old @post.aunt).has_banned(subject) { not result.sent.inspection.page.shows(subject) }
+    if (old @post.aunt).has_banned(subject) {
+      not result.sent.inspection.page.shows(subject, @post.lexicon)
+    }
   }
 
   // So does the reply, in which the words that my letter has just had banned are struck too.
@@ -108,12 +115,12 @@ pub fn Game.play(edit self, typed: Str) -> Round {
 
   claim every subject: Subject {
     if result.reply is some(reply) and is_banned_after(result.sent, old @post, subject) {
-      not reply.inspection.page.shows(subject)
+      not reply.inspection.page.shows(subject, @post.lexicon)
     }
   }
 
   // Evelyn answers any letter that isn't returned, while there's something to mention.
-  claim chaperone.deserves(letter.parse(typed), result.sent.inspection.verdict)
+  claim chaperone.deserves(letter.parse(typed, @post.lexicon), result.sent.inspection.verdict)
   claim (result.reply is none)
     == (result.sent.inspection.verdict == :returned
       or every subject: Subject { is_banned_after(result.sent, old @post, subject) })
@@ -151,7 +158,7 @@ pub fn Game.play(edit self, typed: Str) -> Round {
   // A shortage of words is never made up, so the warning is final.
   claim @shortfall() >= (old self).shortfall()
 
-  sent = @post.send(letter.parse(typed))
+  sent = @post.send(letter.parse(typed, @post.lexicon))
   if sent.inspection.verdict == :returned {
     return Round { sent, granted: none, reply: none, entry: none }
   }
@@ -171,7 +178,7 @@ pub fn Game.play(edit self, typed: Str) -> Round {
     reply = delivery
   }
 
-  entry = @diary.write(inspections, @post.aunt)
+  entry = @diary.write(inspections, @post.aunt, @post.lexicon)
   proof shortfall_never_falls(old self, self)
   Round { sent, granted, reply, entry }
 }

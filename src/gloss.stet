@@ -11,7 +11,7 @@ spec fn Code.speaks_in(self, sentence: Sentence) -> Bool {
 spec fn Code.noun_for(self, word: Word) -> Str? {
   :subject(subject) = word.kind else return none
   meaning = try @meaning_of(subject)
-  if word.key == subject.name { meaning.singular } else { meaning.plural }
+  if word.is_plural { meaning.plural } else { meaning.singular }
 }
 
 // Whether an article can reach its noun across this gap: a space, and any opening quotes, brackets
@@ -53,7 +53,7 @@ pub spec fn Code.as_taken(self, letter: Letter) -> [u8] {
 fn Code.translate(self, word: Word) -> Str? {
   subject = try word.subject()
   meaning = try @meaning_of(subject)
-  if word.key == subject.name { meaning.singular } else { meaning.plural }
+  if word.is_plural { meaning.plural } else { meaning.singular }
 }
 
 fn Code.gloss_word(self, words: [Word], at: Size) -> Text {

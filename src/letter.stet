@@ -1,5 +1,6 @@
 // A letter as anyone can see it: words, in sentences. It holds no private meanings.
 import unicode
+import ./lexicon { Lexicon }
 import ./meanings
 import ./subjects { Subject }
 import ./verbs { Verb }
@@ -17,20 +18,35 @@ pub type Word {
   pub readonly written: Text,
   pub readonly key: Text,  // in lower case, for looking it up
   pub readonly kind: Kind,
+  pub readonly is_plural: Bool = false,  // only ever true of a subject
 }
-  // A word is what it looks like. A blot is only ink, and a subject is one just by its spelling.
+  // A word is what it looks like. A blot is only ink.
   claim if @kind is :blot {
     is_ink(@written) and @key == ""
   } else {
     @key == unicode.lowered(@written)
   }
-  claim every subject: Subject { (@kind == :subject(subject)) == subject.is_spelled(@key) }
   claim (@kind is :improper) == (improper_words.has(@key) and @kind is not :subject(_))
 
 spec fn is_ink(text: Str) -> Bool { text == "█".repeat(text.size / "█".size) }
 
 pub data Sentence { words: List<Word> } where words.size > 0
 pub data Letter { sentences: List<Sentence>, ending: Text }
+
+// A word is a subject, and a plural, just by its spelling.
+spec fn Word.is_read_by(self, lexicon: Lexicon) -> Bool {
+  @kind is not :blot
+    and (every subject: Subject {
+      (@kind == :subject(subject)) == lexicon.spells(subject, @key)
+    })
+    and @is_plural == (@kind is :subject(subject) and @key != lexicon.singular(subject))
+}
+
+pub spec fn Letter.is_read_by(self, lexicon: Lexicon) -> Bool {
+  every sentence in @sentences {
+    every word in sentence.words { word.is_read_by(lexicon) }
+  }
+}
 
 pub const sweetheart_key = "evelyn"
 
@@ -70,9 +86,11 @@ fn is_in_time(earlier: [Word], key: Str, after: Str) -> Bool {
 }
 
 // `earlier` is its sentence so far, and `after` is the rest of the letter.
-fn Word.new(earlier: [Word], gap: Str, written: Str, after: Str) -> Word {
+fn Word.new(earlier: [Word], gap: Str, written: Str, after: Str, lexicon: Lexicon) -> Word {
+  claim result.is_read_by(lexicon)
+
   key = unicode.lower(written)
-  kind: Kind = if subjects.named(key) is some(subject) {
+  kind: Kind = if lexicon.named(key) is some(subject) {
     :subject(subject)
   } else if improper_words.has(key) {
     :improper
@@ -84,7 +102,8 @@ fn Word.new(earlier: [Word], gap: Str, written: Str, after: Str) -> Word {
     :ordinary
   }
 
-  Word { gap, written, key, kind }
+  is_plural = kind is :subject(subject) and key != lexicon.singular(subject)
+  Word { gap, written, key, kind, is_plural }
 }
 
 // These draw a line under or through the character before them, and are never taken for accents.
@@ -246,10 +265,11 @@ inline fn split_run(text: Str, of_letters: Bool) -> (Str, Str) {
 }
 
 // A word is a run of letters, so "turnip's" and "turnip-like" both have a turnip in them.
-fn split_sentences(page: Str) -> Letter {
+fn split_sentences(page: Str, lexicon: Lexicon) -> Letter {
   // Nothing is lost, moved or added.
   claim run_together(result.sentences) + result.ending == page
   claim result.has_whole_words()
+  claim result.is_read_by(lexicon)
 
   var sentences = List<Sentence>(), words = List<Word>(), rest = page
   loop {
@@ -266,17 +286,18 @@ fn split_sentences(page: Str) -> Letter {
     }
 
     if written.is_empty() { return Letter { sentences, ending: gap } }
-    word = Word(words, gap, written, after)
+    word = Word(words, gap, written, after, lexicon)
     words.push(word)
     rest = after
   }
 }
 
-pub fn parse(typed: Str) -> Letter {
+pub fn parse(typed: Str, lexicon: Lexicon) -> Letter {
   claim run_together(result.sentences) + result.ending == legible(typed).trim()
   claim result.has_whole_words()
+  claim result.is_read_by(lexicon)
 
-  split_sentences(legible(typed).trim())
+  split_sentences(legible(typed).trim(), lexicon)
 }
 
 spec fn spelled_out(words: [Word]) -> [u8] { words.flat_map(word => word.gap.bytes + word.written) }
@@ -343,10 +364,10 @@ pub spec fn Letter.mentions(self, subject: Subject) -> Bool {
 }
 
 // Whether the subject is printed, in any capitals. This looks at the text, and at no kind or key.
-pub spec fn Letter.shows(self, subject: Subject) -> Bool {
+pub spec fn Letter.shows(self, subject: Subject, lexicon: Lexicon) -> Bool {
   any sentence in @sentences {
     any word in sentence.words {
-      not is_ink(word.written) and subject.is_spelled(unicode.lowered(word.written))
+      not is_ink(word.written) and lexicon.spells(subject, unicode.lowered(word.written))
     }
   }
 }

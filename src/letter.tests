@@ -1,4 +1,8 @@
-fn sentence_sizes(typed: Str) -> List<Int> { parse(typed).sentences.map(each => each.words.size) }
+import ./originals
+
+fn sentence_sizes(typed: Str) -> List<Int> {
+  originals.parse(typed).sentences.map(each => each.words.size)
+}
 
 fn Letter.sentence_text(self, at: Size) -> Text {
   words = @sentences[at].words
@@ -20,20 +24,20 @@ test "a subject is found however it's dressed" {
     "tur\u{ad}nip",
     "ｔｕｒｎｉｐ",
   )
-  expect parse(typed).subjects() == [:turnip]
+  expect originals.parse(typed).subjects() == [:turnip]
 }
 
-expect parse("Hence the geese, then a hen.").subjects() == [:goose, :hen]
-expect parse("Kisses").sentences[0].words[0].kind == :improper
+expect originals.parse("Hence the geese, then a hen.").subjects() == [:goose, :hen]
+expect originals.parse("Kisses").sentences[0].words[0].kind == :improper
 
 expect sentence_sizes("One. Two, two! Three three three?! Four; five") == [1, 2, 3, 1, 1]
 expect sentence_sizes("Dear Evelyn, the hens are well.") == [2, 4]
 expect sentence_sizes(each("", " ", "... 42")).is_empty()
 
-expect parse(" a\tb\u{1b}[2J\u{202e} ").text() == "a b[2J"
+expect originals.parse(" a\tb\u{1b}[2J\u{202e} ").text() == "a b[2J"
 
 test "a sentence keeps its own punctuation" {
-  letter = parse("(One.) \"Two, two!\" Three.Four?")
+  letter = originals.parse("(One.) \"Two, two!\" Three.Four?")
   expect List.filled_by(4, at => letter.sentence_text(at))
     == ["(One.)", "\"Two, two!\"", "Three.", "Four?"]
 }
@@ -41,26 +45,26 @@ test "a sentence keeps its own punctuation" {
 test "a sentence keeps its own numbers" {
   first = each("It rains.", "I have 2.", "Come at 3.30!", "(I have 2. )", "Dear Evelyn -")
   second = each("3 eggs.", "\"1,000 eggs.\"", "2.5 eggs.", "1 000 eggs.", "1st eggs.", "Eggs.")
-  letter = parse("{first} {second}")
+  letter = originals.parse("{first} {second}")
   expect List.filled_by(2, at => letter.sentence_text(at)) == [first, second]
 }
 
 test "a sentence keeps all that comes before its stop, after a period that ends nothing" {
   first = "Come at {each("9 p.m.", "9 A.M.", "Rev.")}{each(";", "!", " 3;", ", 21/3.", " (1896).")}"
   second = each("eggs.", "3 eggs.")
-  letter = parse("{first} {second}")
+  letter = originals.parse("{first} {second}")
   expect List.filled_by(letter.sentences.size, at => letter.sentence_text(at)) == [first, second]
 }
 
 test "a sentence that ends at a time keeps both its periods, and no more" {
   first = each("Come at 9 p.m.", "(Come at 9 A.M.)")
   second = each("Eggs.", "3 Eggs.", "2. Eggs.", "10 P.M.", "Or at 10 a.m.")
-  letter = parse("{first} {second}")
+  letter = originals.parse("{first} {second}")
   expect List.filled_by(letter.sentences.size, at => letter.sentence_text(at)) == [first, second]
 }
 
 test "a letter reads as it was written" (typed: Text) {
-  expect parse(typed).text() == legible(typed).trim()
+  expect originals.parse(typed).text() == legible(typed).trim()
 }
 
 // Unicode has nothing beyond these but ideographs, invisible characters and private ones.
@@ -82,13 +86,13 @@ test "no fancy character moves the edge of a word, unless it's a letter in a cir
     plain = unicode.nfkc("{c}")
     is_joined = is_letter(c) or is_combining(c) or (plain.size == 1 and plain[0].is_letter())
     expected: List<Subject> = if is_joined { [] } else { [:hen, :egg] }
-    expect (c, parse("hen{c}egg").subjects()) == (c, expected)
+    expect (c, originals.parse("hen{c}egg").subjects()) == (c, expected)
   }
 }
 
 test "every fraction, power and other numeral is printed as it was typed" {
   for c in fancy_chars() {
-    if unicode.category(c) == :other_number { expect parse("1{c}").text() == "1{c}" }
+    if unicode.category(c) == :other_number { expect originals.parse("1{c}").text() == "1{c}" }
   }
 }
 
@@ -100,18 +104,22 @@ test "no mark cuts a word in two, and only an accent can make it another word" {
   for mark in visible_chars().filter(is_combining) {
     typed = "h{mark}e{mark}{mark}n{mark}"
     expect (mark, sentence_sizes(typed)) == (mark, [1])
-    expect (mark, parse("t{mark}hen é{mark}hen").subjects()) == (mark, [])
-    if unicode.nfc(typed) == typed { expect (mark, parse(typed).subjects()) == (mark, [:hen]) }
+    expect (mark, originals.parse("t{mark}hen é{mark}hen").subjects()) == (mark, [])
+    if unicode.nfc(typed) == typed {
+      expect (mark, originals.parse(typed).subjects()) == (mark, [:hen])
+    }
   }
 }
 
 test "accents, other scripts and marked symbols are kept" {
   typed = each("fiancée", "Việt", "नमस्ते", "שָׁלוֹם", "a ≠ b", "1\u{20e3}")
-  expect parse(each(typed, unicode.nfd(typed))).text() == unicode.nfc(typed)
+  expect originals.parse(each(typed, unicode.nfd(typed))).text() == unicode.nfc(typed)
 }
 
 test "nothing that can be typed comes out as her ink" {
-  expect not parse(visible_chars().map(c => "{c}").join(each("", " ", "a"))).text().contains("█")
+  expect not originals.parse(visible_chars().map(c => "{c}").join(each("", " ", "a")))
+    .text()
+    .contains("█")
 }
 
-expect parse("A ██ hen█").text() == "A ## hen#"
+expect originals.parse("A ██ hen█").text() == "A ## hen#"

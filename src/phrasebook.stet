@@ -1,13 +1,15 @@
 // Evelyn's lines. Each has to read well twice: with any subject in it, and with that subject's
 // meaning. <one> is the singular, <a> is that with its article, and <many> is the plural.
+import ./lexicon { Lexicon }
 import ./meanings { Meaning }
 import ./subjects { Subject }
 
-pub fn fill(line: Str, subject: Subject) -> Text {
+pub fn fill(line: Str, subject: Subject, lexicon: Lexicon) -> Text {
+  singular = lexicon.singular(subject)
   line
-    .replace("<one>", subject.name)
-    .replace("<a>", "{subjects.article_for(subject.name)} {subject.name}")
-    .replace("<many>", subject.plural)
+    .replace("<one>", singular)
+    .replace("<a>", "{subjects.article_for(singular)} {singular}")
+    .replace("<many>", lexicon.plural(subject))
 }
 
 // For a stand-in that has just been introduced.

@@ -3,10 +3,15 @@
 import ./chaperone { Chaperone, Inspection }
 import ./code { Code, StandIn }
 import ./letter { Letter }
+import ./lexicon { Lexicon }
 import ./meanings { Meaning }
 import ./subjects { Subject }
 
-pub type Post { pub readonly aunt: Chaperone, pub readonly code: Code }
+pub type Post {
+  pub readonly lexicon: Lexicon,
+  pub readonly aunt: Chaperone,
+  pub readonly code: Code,
+}
 
 pub data Delivery {
   inspection: Inspection,
@@ -15,14 +20,17 @@ pub data Delivery {
   learned: List<StandIn> = [],
 }
 
-pub fn Post.new() -> Post { Post { aunt: Chaperone(), code: Code() } }
+pub fn Post.new() -> Post { Post { lexicon: Lexicon(), aunt: Chaperone(), code: Code() } }
 
 pub fn Post.send(edit self, letter: Letter) -> Delivery {
+  proved require letter.is_read_by(@lexicon)
+
   // A banned word is struck, and nothing innocent is. No ban is lifted.
   claim chaperone.is_struck(result.inspection.page, letter, old @aunt)
   claim every subject: Subject {
     if (old @aunt).has_banned(subject) {
-      not result.inspection.page.mentions(subject) and not result.inspection.page.shows(subject)
+      not result.inspection.page.mentions(subject)
+        and not result.inspection.page.shows(subject, @lexicon)
     }
   }
 
@@ -89,10 +97,17 @@ pub fn Post.send(edit self, letter: Letter) -> Delivery {
 }
 
 // The chaperone does and thinks the same about a letter, whatever its words privately mean.
-pub fn is_judged_alike(aunt: Chaperone, letter: Letter, one: Code, other: Code) -> Bool {
+pub fn is_judged_alike(
+  lexicon: Lexicon,
+  aunt: Chaperone,
+  letter: Letter,
+  one: Code,
+  other: Code,
+) -> Bool {
+  proved require letter.is_read_by(lexicon)
   claim result
 
-  var first = Post { aunt, code: one }, second = Post { aunt, code: other }
+  var first = Post { lexicon, aunt, code: one }, second = Post { lexicon, aunt, code: other }
   first.send(letter).inspection == second.send(letter).inspection and first.aunt == second.aunt
 }
 

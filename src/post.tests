@@ -1,4 +1,4 @@
-import ./letter { parse }
+import ./originals { parse }
 
 fn Post.write(edit self, typed: Str) -> Delivery { @send(parse(typed)) }
 

@@ -1,10 +1,11 @@
 // Turns the game into lines of text. The tables come last, where they're in sight of the prompt.
 import unicode
 import unicode/wrapping
-import ./chaperone { Ban, Chaperone }
+import ./chaperone { Ban }
 import ./courtship { Wish }
 import ./diary { Diary, Entry }
 import ./game { Game, Round }
+import ./lexicon { Lexicon }
 import ./meanings { Meaning }
 import ./narration
 import ./post { Delivery, Post }
@@ -41,9 +42,14 @@ fn Screen.note(edit self, text: Str) { @wrap("  * ", text) }
 
 fn shouted(meaning: Meaning) -> Text { meaning.singular.upper_ascii() }
 
-fn ban_notice(ban: Ban) -> Text {
-  reason = if ban.through is some(other) { ", for being too near \"{other.name}\"" } else { "" }
-  "Aunt Honoria blushes, and bans \"{ban.subject.name}\"{reason}."
+fn ban_notice(ban: Ban, lexicon: Lexicon) -> Text {
+  reason = if ban.through is some(other) {
+    ", for being too near \"{lexicon.singular(other)}\""
+  } else {
+    ""
+  }
+
+  "Aunt Honoria blushes, and bans \"{lexicon.singular(ban.subject)}\"{reason}."
 }
 
 // Tells the player why a letter that arrived did less than they may have hoped.
@@ -53,7 +59,8 @@ fn disappointment(sent: Delivery, post: Post) -> Text? {
     if not sentence.has_blot() { continue }
     for subject in sentence.subjects() {
       if post.code.meaning_of(subject) is none {
-        return "With a blot in its sentence, \"{subject.name}\" is left meaning only itself."
+        word = post.lexicon.singular(subject)
+        return "With a blot in its sentence, \"{word}\" is left meaning only itself."
       }
     }
   }
@@ -65,7 +72,13 @@ fn disappointment(sent: Delivery, post: Post) -> Text? {
   }
 }
 
-fn Screen.delivery(edit self, title: Str, delivery: Delivery, remark: Text? = none) {
+fn Screen.delivery(
+  edit self,
+  title: Str,
+  delivery: Delivery,
+  lexicon: Lexicon,
+  remark: Text? = none,
+) {
   @heading(title)
   @wrap("  ", delivery.inspection.page.text())
   if delivery.gloss is some(gloss) {
@@ -81,11 +94,12 @@ fn Screen.delivery(edit self, title: Str, delivery: Delivery, remark: Text? = no
   }
 
   for new in delivery.learned {
-    notes.push("Between you two, \"{new.subject.name}\" now means {shouted(new.meaning)}.")
+    word = lexicon.singular(new.subject)
+    notes.push("Between you two, \"{word}\" now means {shouted(new.meaning)}.")
   }
 
   if remark is some(text) { notes.push(text) }
-  notes.append(delivery.inspection.findings.bans.map(ban_notice))
+  notes.append(delivery.inspection.findings.bans.map(ban => ban_notice(ban, lexicon)))
   if not notes.is_empty() { @gap() }
   for note in notes { @note(note) }
 }
@@ -98,25 +112,26 @@ fn Screen.entry(edit self, entry: Entry) {
   }
 }
 
-fn marked(aunt: Chaperone, subject: Subject) -> Text {
-  match aunt.standing(subject) {
-    :innocent => "{subject.name}"
-    :noticed => "{subject.name}?"
-    :suspect => "{subject.name}??"
-    :banned => "█".repeat(subject.name.size)
+fn marked(post: Post, subject: Subject) -> Text {
+  word = post.lexicon.singular(subject)
+  match post.aunt.standing(subject) {
+    :innocent => "{word}"
+    :noticed => "{word}?"
+    :suspect => "{word}??"
+    :banned => "█".repeat(word.size)
   }
 }
 
-fn Screen.subjects(edit self, aunt: Chaperone) {
-  @heading("Left to mention: {aunt.permitted().size} of {Subject.all.size}")
+fn Screen.subjects(edit self, post: Post) {
+  @heading("Left to mention: {post.aunt.permitted().size} of {Subject.all.size}")
   for topic in Topic.all {
-    cells = topic.subjects().map(subject => unicode.pad_end(marked(aunt, subject), 13))
+    cells = topic.subjects().map(subject => unicode.pad_end(marked(post, subject), 13))
     @lines.push("  {topic.title.pad_end(16)}{cells.join("").trim_end()}")
   }
 }
 
 fn Screen.stand_ins(edit self, post: Post, meaning: Meaning) {
-  usable = post.usable(meaning).map(subject => marked(post.aunt, subject))
+  usable = post.usable(meaning).map(subject => marked(post, subject))
   words = if not usable.is_empty() {
     usable.join(", ")
   } else if post.free_subjects().is_empty() {
@@ -129,7 +144,7 @@ fn Screen.stand_ins(edit self, post: Post, meaning: Meaning) {
 }
 
 fn Screen.prompt(edit self, game: Game) {
-  @subjects(game.post.aunt)
+  @subjects(game.post)
   if game.courtship.wish() is some(wish) {
     @paragraph(
       "Evelyn hopes {wish.hope} ({Int(wish) + 1} of {Wish.all.size}). In one letter, send:"
@@ -181,10 +196,11 @@ pub fn Screen.round(edit self, round: Round, game: Game) {
   @delivery(
     "Your letter, as it leaves her hands",
     round.sent,
+    game.post.lexicon,
     disappointment(round.sent, game.post),
   )
   if round.granted is some(wish) { @paragraph(narration.granted(wish)) }
-  if round.reply is some(reply) { @delivery("Evelyn's reply", reply) }
+  if round.reply is some(reply) { @delivery("Evelyn's reply", reply, game.post.lexicon) }
   if round.entry is some(entry) { @entry(entry) }
 
   ending = game.ending() else return @prompt(game)

@@ -1,5 +1,6 @@
 // The proofs stop at a Round. These check that the screen shows just what's in one.
 import sim
+import ./chaperone { Chaperone }
 import ./players
 
 fn squeezed(text: Str) -> Text { text.words().list().join(" ") }

@@ -35,12 +35,14 @@ fn Sweetheart.offer(edit self, wanted: [Meaning], received: Delivery, post: Post
   meaning = try wanted.first_where(each => is_lost(each, received, post))
   subject = neutral_subject(post)
   if post.code.meaning_of(subject) is not none { return none }
-  fill(@choose(phrasebook.offers(meaning)), subject)
+  fill(@choose(phrasebook.offers(meaning)), subject, post.lexicon)
 }
 
 // Evelyn hears of a ban only by seeing the blot, so this may use a word that `received` has just
 // had banned. It always mentions a subject, or it would be returned.
 pub fn Sweetheart.reply(edit self, received: Delivery, wanted: [Meaning], post: Post) -> Letter {
+  claim result.is_read_by(post.lexicon)
+
   page = received.inspection.page
   has_arrived = received.inspection.verdict == :passed
   var lines = List<Text>()
@@ -51,20 +53,21 @@ pub fn Sweetheart.reply(edit self, received: Delivery, wanted: [Meaning], post: 
   }
 
   for said in received.said {
-    lines.push(fill(@choose(phrasebook.answers(said.meaning)), said.subject))
+    lines.push(fill(@choose(phrasebook.answers(said.meaning)), said.subject, post.lexicon))
   }
 
   for new in received.learned {
-    lines.push(fill(@choose(phrasebook.welcomes(new.meaning)), new.subject))
+    lines.push(fill(@choose(phrasebook.welcomes(new.meaning)), new.subject, post.lexicon))
   }
 
   if @offer(wanted, received, post) is some(offer) {
     lines.push(offer)
   } else if received.said.is_empty() and received.learned.is_empty() {
     raised = if has_arrived { page.subjects() } else { [] }
-    lines.push(fill(@choose(phrasebook.small_talk), raised.first() else neutral_subject(post)))
+    subject = raised.first() else neutral_subject(post)
+    lines.push(fill(@choose(phrasebook.small_talk), subject, post.lexicon))
   }
 
   lines.push(@choose(phrasebook.closings))
-  letter.parse(lines.join(" "))
+  letter.parse(lines.join(" "), post.lexicon)
 }

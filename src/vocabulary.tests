@@ -1,12 +1,12 @@
 // The proofs take the word lists and `is_comparison` as given. So the words are written out again
 // here, and each is tried in a letter.
-import ./letter
+import ./originals
 import ./meanings { Meaning }
 import ./post { Delivery, Post }
 
 fn sent(typed: Str) -> Delivery {
   var post = Post()
-  post.send(letter.parse(typed))
+  post.send(originals.parse(typed))
 }
 
 // What a letter makes its one subject mean, and what that costs.

@@ -1,0 +1,5 @@
+// For tests of a game in which nothing has been swapped.
+import ./letter { Letter }
+import ./lexicon { Lexicon }
+
+pub fn parse(typed: Str) -> Letter { letter.parse(typed, Lexicon()) }
