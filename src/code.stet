@@ -14,6 +14,8 @@ pub type Code {
 
 const second_person = word_set("you your yours yourself thee thou thy {sweetheart_key}")
 
+pub fn is_second_person(key: Str) -> Bool { second_person.has(key) }
+
 pub fn Code.new() -> Code { Code {} }
 
 pub fn Code.meaning_of(self, subject: Subject) -> Meaning? { @meanings[Int(subject)] }

@@ -5,6 +5,8 @@ pub type Command = help | code | diary | quit
 
 pub type Request = letter | command(Command) | unknown_command | nothing
 
+pub fn is_name(word: Str) -> Bool { word == "swap" or Command.from_name(word) is not none }
+
 pub fn classify(line: Str) -> Request {
   typed = line.trim().lower_ascii()
   if typed.is_empty() { return :nothing }

@@ -27,6 +27,8 @@ const sensible_words = word_set("""
   rain rains rained raining damp frost forecast church vicar sunday choir feed fed coop pantry
   """)
 
+pub fn looks_for(key: Str) -> Bool { warm_words.has(key) or sensible_words.has(key) }
+
 pub fn Oddity.points(self) -> Int {
   match self {
     :blot => 3

@@ -11,6 +11,16 @@ const articles = word_set("a an my our your the")
 const leads_to_plain_talk = word_set("here there how where what which when why")
 const likers = word_set("i we they would should d")
 
+// Every word that a rule in this file reads has to be here, so that it can't become a subject.
+pub fn looks_for(key: Str) -> Bool {
+  likening_words.has(key)
+    or being_words.has(key)
+    or articles.has(key)
+    or leads_to_plain_talk.has(key)
+    or likers.has(key)
+    or key is "like" | "as" | "do" | "you"
+}
+
 // Tells "you are like a turnip" from "I like turnips" and "would you like a turnip".
 fn is_verb_like(sentence: Sentence, at: Int) -> Bool {
   if key_at(sentence, at - 1) != "you" { return likers.has(key_at(sentence, at - 1)) }

@@ -7,6 +7,7 @@ import ./letter
 import ./meanings { Meaning }
 import ./post { Delivery, Post }
 import ./subjects { Subject }
+import ./swap { Swap }
 import ./sweetheart { Sweetheart }
 
 part shortfall
@@ -67,6 +68,13 @@ pub fn Game.is_short_of_words(self) -> Bool {
 
   prove @post.free_subjects().size == Subject.all.count(subject => @is_free(subject))
   lacking > @post.free_subjects().size
+}
+
+// Takes the words after "/swap", in lower case. No day passes.
+pub fn Game.swap(edit self, words: [Text]) -> Swap {
+  proposed = swap.propose(words, @post)
+  @post.respell(proposed.subject, proposed.noun)
+  proposed
 }
 
 spec fn is_banned_after(sent: Delivery, before: Post, subject: Subject) -> Bool {

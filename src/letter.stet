@@ -61,6 +61,13 @@ const improper_words = word_set("""
 const greeting_words = word_set("to oh hello my own very most and")
 const short_titles = word_set("mr mrs dr st rev")
 
+pub fn is_improper(key: Str) -> Bool { improper_words.has(key) }
+
+// The words that this file reads, besides the hints and the improper ones. None can be a subject.
+pub fn looks_for(key: Str) -> Bool {
+  greeting_words.has(key) or short_titles.has(key) or key == sweetheart_key or key is "miss" | "for"
+}
+
 pub fn word_set(words: Str) -> Set<Text> { Set.of(words.words().map(word => "{word}")) }
 
 // Unicode counts some apostrophes and accents as letters, such as the one in "henʼs".

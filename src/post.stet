@@ -5,6 +5,7 @@ import ./code { Code, StandIn }
 import ./letter { Letter }
 import ./lexicon { Lexicon }
 import ./meanings { Meaning }
+import ./noun { Noun }
 import ./subjects { Subject }
 
 pub type Post {
@@ -95,6 +96,9 @@ pub fn Post.send(edit self, letter: Letter) -> Delivery {
   learned = @code.learn(inspection.page)
   Delivery { inspection, said, gloss, learned }
 }
+
+// The chaperone and the code go by a subject's place, so neither needs to be told.
+pub fn Post.respell(edit self, subject: Subject, noun: Noun) { @lexicon.respell(subject, noun) }
 
 // The chaperone does and thinks the same about a letter, whatever its words privately mean.
 pub fn is_judged_alike(
