@@ -12,6 +12,11 @@ pub fn fill(line: Str, subject: Subject, lexicon: Lexicon) -> Text {
     .replace("<many>", lexicon.plural(subject))
 }
 
+// What's left of a line without its subject.
+pub fn fixed_wording(line: Str) -> Text {
+  line.replace("<one>", "").replace("<a>", "").replace("<many>", "")
+}
+
 // For a stand-in that has just been introduced.
 pub fn welcomes(meaning: Meaning) -> List<Text> {
   match meaning {

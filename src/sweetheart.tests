@@ -1,3 +1,4 @@
+import ./noun { Noun }
 import ./originals
 import ./lexicon { Lexicon }
 
@@ -115,5 +116,44 @@ test "small talk costs just what a bare mention does, whatever lines come with i
 
 test "Evelyn uses every line before repeating one" {
   var evelyn = Sweetheart()
-  expect List.filled_by(4, _ => evelyn.choose(["a", "b", "c"])) == ["a", "b", "c", "a"]
+  expect List.filled_by(4, _ => evelyn.choose(["a", "b", "c"], Lexicon())) == ["a", "b", "c", "a"]
+}
+
+// Evelyn's first three choices, once these words have been swapped in for the hen, in turn.
+fn choices(lines: [Text], nouns: [Noun]) -> List<Text> {
+  var lexicon = Lexicon(), evelyn = Sweetheart()
+  for noun in nouns { lexicon.respell(:hen, noun) }
+  List.filled_by(3, _ => evelyn.choose(lines, lexicon))
+}
+
+test "Evelyn passes over a line with one of my words, unless they all have one" {
+  line: Text = each("A mouse.", "Mice!", "<a>, mouses", "The mouse's <one>.")
+  expect choices([line, "b", "c"], [Noun("mouse", "mice")]) == ["b", "c", "b"]
+  expect choices([line, "mice"], [Noun("mouse", "mice")]) == [line, "mice", line]
+}
+
+test "a blank, a part of a word, or a word that I've given up doesn't rule out a line" {
+  line: Text = "<one> <many> mousetrap"
+  expect choices([line, "b"], [Noun(each("one", "many", "mouse"))]) == [line, "b", line]
+  expect choices([line, "b"], [Noun("mousetrap"), Noun("duck")]) == [line, "b", line]
+}
+
+test "no line's fixed wording has an original subject" {
+  meaning = each(Meaning.all)
+  lines = phrasebook.welcomes(meaning) + phrasebook.answers(meaning) + phrasebook.offers(meaning)
+  for line in lines + phrasebook.small_talk { expect not has_players_word(line, Lexicon()) }
+}
+
+test "where no other line will do, my word counts as a mention, and is struck once it's banned" {
+  is_banned = each(false, true)
+  var post = Post(), evelyn = Sweetheart()
+  post.respell(:hen, Noun("have"))  // It's in both of the welcomes for LOVE.
+  if is_banned {
+    _ = post.send(letter.parse("Have. ".repeat(6), post.lexicon))
+  }
+
+  received = post.send(letter.parse("My heart is a turnip.", post.lexicon))
+  reply = post.send(evelyn.reply(received, [], post)).inspection
+  expect reply.page.text().starts_with("I {if is_banned { "████" } else { "have" }} had a turnip")
+  expect reply.findings.charges.any(charge => charge.subject == :hen) == not is_banned
 }
