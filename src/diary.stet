@@ -39,13 +39,12 @@ fn complaint(charge: Charge, turn: Size, lexicon: Lexicon) -> Text? {
   }
 }
 
-fn blushes(banned: [Subject], aunt: Chaperone) -> List<Text> {
+fn blushes(banned: [Subject], aunt: Chaperone, lexicon: Lexicon) -> List<Text> {
   told = banned.first_items(incidents_per_entry)
-  var paragraphs = told.map(subject => "{recollections.incident(subject)}")
+  var paragraphs = told.map(subject => "{recollections.incident(subject, lexicon)}")
   if banned.size > told.size {
-    paragraphs.push(
-      "Nor can I face {banned[told.size..].map(each => euphemism(each)).join(", or ")}."
-    )
+    untold = banned[told.size..].map(each => euphemism(each, lexicon))
+    paragraphs.push("Nor can I face {untold.join(", or ")}.")
   }
 
   for topic in Topic.all {
@@ -70,7 +69,7 @@ fn vegetable_order(aunt: Chaperone, lexicon: Lexicon) -> Text? {
   vegetables = Topic.vegetables.subjects()
   if vegetables.all(each => aunt.has_banned(each)) { return none }
   names = vegetables.map(each => if aunt.has_banned(each) {
-    euphemism(each)
+    euphemism(each, lexicon)
   } else {
     lexicon.plural(each)
   })
@@ -91,7 +90,7 @@ pub fn Diary.write(edit self, letters: [Inspection], aunt: Chaperone, lexicon: L
     paragraphs.push(text)
   }
 
-  paragraphs.append(blushes(banned, aunt))
+  paragraphs.append(blushes(banned, aunt, lexicon))
 
   mood = (Subject.all.size - aunt.permitted().size) / bans_per_mood
   if mood != @last_mood {

@@ -1,11 +1,12 @@
+import ./noun { Noun }
 import ./originals
 
 // Returns the diary's entry for the last of these letters.
-fn entry_after(letters: [Text]) -> Text {
+fn entry_after(letters: [Text], lexicon: Lexicon = Lexicon()) -> Text {
   var aunt = Chaperone(), diary = Diary(), text = ""
   for typed in letters {
-    inspection = aunt.inspect(originals.parse(typed))
-    text = diary.write([inspection], aunt, Lexicon()).paragraphs.join("\n")
+    inspection = aunt.inspect(letter.parse(typed, lexicon))
+    text = diary.write([inspection], aunt, lexicon).paragraphs.join("\n")
   }
 
   text
@@ -59,7 +60,7 @@ test "ordering vegetables gets harder, and then impossible" {
 test "every ban is recorded, and never by its name" {
   subject = each(Subject.all)
   entry = entry_after([wearing_out([subject])])
-  expect entry.contains(recollections.incident(subject))
+  expect entry.contains(recollections.incident(subject, Lexicon()))
   expect not originals.parse(entry).subjects().has(subject)
 }
 
@@ -76,4 +77,58 @@ test "a mood is recorded once, and the last when nothing is left" {
   expect entry.ends_with("\"Oh, Albert.\"")
   expect entry.contains("Nor can I face wet places, or")
   expect not entry.contains("█")
+}
+
+// Every subject has an "x" put before its name.
+fn all_swapped() -> Lexicon {
+  var lexicon = Lexicon()
+  for subject in Subject.all { lexicon.respell(subject, Noun("x{subject.name}")) }
+  lexicon
+}
+
+test "a word of mine has an incident, which names no subject and isn't the original's" {
+  subject = each(Subject.all)
+  entry = entry_after(["x{subject.name}. ".repeat(7)], all_swapped())
+  incident = recollections.incident(subject, all_swapped())
+  expect entry.contains(incident)
+  expect not entry.contains(recollections.incident(subject, Lexicon()))
+  expect not entry.contains(euphemism(subject, Lexicon()))
+  expect not entry.contains("x{subject.name}")
+  expect originals.parse("{incident} {euphemism(subject, all_swapped())}").subjects().is_empty()
+}
+
+test "no two words share an incident or a euphemism" {
+  var seen = Set<Text>()
+  for lexicon in [Lexicon(), all_swapped()] {
+    for subject in Subject.all {
+      for text in [recollections.incident(subject, lexicon), euphemism(subject, lexicon)] {
+        expect (text, seen.has(text)) == (text, false)
+        seen.add(text)
+      }
+    }
+  }
+}
+
+test "she has new euphemisms for my words" {
+  expect entry_after(["xturnip. ".repeat(7)], all_swapped())
+    .ends_with("Tubb's: the newer produce, xparsnips, xcabbages, xpotatos.")
+
+  ruin = Subject.all.map(subject => "x{subject.name}. ".repeat(7)).join("")
+  entry = entry_after([ruin], all_swapped())
+  expect entry.contains("Nor can I face what the wind brings, or")
+  expect not entry.contains("█")
+}
+
+test "an original that's swapped back has its own incident and euphemism" {
+  subject = each(Subject.all)
+  var lexicon = Lexicon()
+  lexicon.respell(subject, Noun("rose"))
+  lexicon.respell(subject, Noun(subject.name))
+  expect entry_after([wearing_out([subject])], lexicon) == entry_after([wearing_out([subject])])
+}
+
+test "an incident doesn't name my word, even if that's in its wording" {
+  var lexicon = Lexicon()
+  lexicon.respell(:hen, Noun("window"))
+  expect entry_after(["Windows. ".repeat(7)], lexicon).contains("has one in his ██████, with")
 }

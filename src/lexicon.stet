@@ -17,6 +17,8 @@ pub fn Lexicon.plural(self, subject: Subject) -> Str {
   if @swapped_in[Int(subject)] is some(noun) { noun.plural } else { subject.plural }
 }
 
+pub fn Lexicon.is_original(self, subject: Subject) -> Bool { @singular(subject) == subject.name }
+
 pub spec fn Lexicon.spells(self, subject: Subject, word: [u8]) -> Bool {
   word == @singular(subject) or word == @plural(subject) or word == @singular(subject).bytes + "s"
 }

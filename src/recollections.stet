@@ -1,8 +1,18 @@
 // The lines of Aunt Honoria's diary. She never writes a word that she has banned.
+import ./lexicon { Lexicon }
 import ./subjects { Subject, Topic }
 
 // What she says in its place.
-pub table euphemism(subject: Subject) -> Str {
+pub fn euphemism(subject: Subject, lexicon: Lexicon) -> Str {
+  if lexicon.is_original(subject) { original_euphemism(subject) } else { spare_euphemism(subject) }
+}
+
+// The day that it first made her blush.
+pub fn incident(subject: Subject, lexicon: Lexicon) -> Str {
+  if lexicon.is_original(subject) { original_incident(subject) } else { spare_incident(subject) }
+}
+
+table original_euphemism(subject: Subject) -> Str {
   :turnip    => "the round ones"
   :parsnip   => "the long pale ones"
   :cabbage   => "the ones with all the petticoats"
@@ -29,8 +39,7 @@ pub table euphemism(subject: Subject) -> Str {
   :feather   => "what birds have on"
 }
 
-// The day that it first made her blush.
-pub table incident(subject: Subject) -> Str {
+table original_incident(subject: Subject) -> Str {
   :turnip    => "Mr. Tubb the greengrocer held up one of the round ones and asked if I liked them firm. I colored to the roots of my hair, and bought a lemon."
   :parsnip   => "Cook asked whether I would have the long pale ones dressed or plain. I said dressed, certainly, at all times."
   :cabbage   => "Came upon Mr. Tubb taking the outer leaves off something green, in full view of the street. Could not look away."
@@ -55,6 +64,62 @@ pub table incident(subject: Subject) -> Str {
   :hen       => "They sit about the yard all day, brooding. I believe I know what about."
   :egg       => "Was asked at breakfast how I liked mine, and heard myself whisper, \"Coddled.\""
   :feather   => "Realized at two in the morning what my mattress is stuffed with. Finished the night on the ottoman."
+}
+
+// These two serve for whatever word the player has put in a subject's place, so they go only by its
+// topic. A place is banned only once, so no two words share one.
+table spare_euphemism(subject: Subject) -> Str {
+  :turnip    => "the newer produce"
+  :parsnip   => "what is sold by the pound"
+  :cabbage   => "the other sort"
+  :potato    => "those that are in season"
+  :umbrella  => "the prevailing conditions"
+  :puddle    => "what the wind brings"
+  :cloud     => "a certain inclemency"
+  :barometer => "the seasonal trouble"
+  :galosh    => "the item for repair"
+  :scarf     => "what wants a stitch"
+  :button    => "plain work"
+  :mitten    => "a matter for the draper"
+  :kettle    => "the refreshment"
+  :spoon     => "what is handed round"
+  :muffin    => "the accompaniment"
+  :loaf      => "what goes with the best china"
+  :hymn      => "a parochial matter"
+  :sermon    => "the diocesan question"
+  :hassock   => "the verger's concern"
+  :curate    => "the ecclesiastical difficulty"
+  :goose     => "the farmyard interest"
+  :hen       => "the poulterer's line"
+  :egg       => "what goes on in the yard"
+  :feather   => "the business at the coop"
+}
+
+table spare_incident(subject: Subject) -> Str {
+  :turnip    => "Mr. Tubb said that he had been keeping something back for me under the counter. I left without my change."
+  :parsnip   => "Watched Mr. Tubb weigh some out for Mrs. Ames, and throw in a little extra. And she a widow."
+  :cabbage   => "Cook says that they are better for being left to simmer. I said that I supposed we all were, and went to lie down."
+  :potato    => "A specimen has taken first prize at the produce show, where anybody may go in and look at it for twopence."
+  :umbrella  => "The almanac says that we may expect a good deal of it toward evening. Have put the almanac on a high shelf."
+  :puddle    => "The postman observed that it was just the weather for it. I shall collect the letters myself in future."
+  :cloud     => "Colonel Bray tells me that he can always feel it coming on, in his knee. I had not asked to hear of his knee."
+  :barometer => "The newspaper reports it as widespread in the Midlands, with warm intervals. I have a cousin in the Midlands."
+  :galosh    => "Took it up to mend, and found that somebody had already been at the seams. Dropped my needle twice."
+  :scarf     => "The dressmaker asked, through a mouthful of pins, whether I should like it let out. I said that it was to be kept in."
+  :button    => "It was passed from hand to hand at the sewing circle, and turned inside out. I studied the ceiling."
+  :mitten    => "The draper assures me that it will stand any amount of handling. Have closed my account."
+  :kettle    => "Mrs. Ames asked across the tea table whether she could tempt me. I upset the milk."
+  :spoon     => "It was brought in with the tea, on a doily. The doily only drew attention to it."
+  :muffin    => "Colonel Bray helped himself at tea, and then said that he could manage it again. He is seventy."
+  :loaf      => "Have told the maid that it is not to appear at tea when we have company. Nor, on reflection, when I am by myself."
+  :hymn      => "It came up at the vestry meeting, under Any Other Business. Have asked for my gasp to be left out of the minutes."
+  :sermon    => "The parish magazine gives it half a column, with an engraving. Have stopped my subscription."
+  :hassock   => "The verger offered to show me where it is kept, once the others had gone. I went home across the graves."
+  :curate    => "Have been put down for it at the church bazaar, from two until five, in a tent."
+  :goose     => "Went to shut up the poultry, and there it was in the straw. Begged its pardon, and withdrew."
+  :hen       => "The poulterer has one in his window, with nothing on it but a ticket. Crossed the road."
+  :egg       => "Farmer Dunn says that no poultry yard is contented without one. He then asked after my health."
+  :feather   => "Looked it up in the poultry manual, and found that the book falls open at the place."
 }
 
 // When the last of a topic is gone.
