@@ -3,7 +3,12 @@
 
 pub type Command = help | code | diary | quit
 
-pub type Request = letter | command(Command) | unknown_command | nothing
+pub type Request =
+  | letter
+  | command(Command)
+  | swap(List<Text>)  // the words after "/swap", in lower case
+  | unknown_command
+  | nothing
 
 pub fn is_name(word: Str) -> Bool { word == "swap" or Command.from_name(word) is not none }
 
@@ -11,6 +16,10 @@ pub fn classify(line: Str) -> Request {
   typed = line.trim().lower_ascii()
   if typed.is_empty() { return :nothing }
   if Command.from_name(typed.trim_prefix("/")) is some(command) { return :command(command) }
+  if typed.words().first() == "/swap" {
+    return :swap(typed.trim_prefix("/swap").words().map(word => "{word}"))
+  }
+
   if typed.starts_with("/") { :unknown_command } else { :letter }
 }
 
@@ -18,3 +27,7 @@ expect classify(each("/quit", "quit", " QUIT ")) == :command(:quit)
 expect classify(each("Help me with these turnips.", "hen")) == :letter
 expect classify("/turnip") == :unknown_command
 expect classify(" ") == :nothing
+expect classify(" /SWAP  spoon\tDaisy ") == :swap(["spoon", "daisy"])
+expect classify("/swap") == :swap([])
+expect classify(each("swap", "swap egg duck")) == :letter
+expect classify("/swapegg duck") == :unknown_command

@@ -20,6 +20,15 @@ fn respond(edit game: Game, line: Str) -> Screen? {
       screen.round(round, game)
       return screen
     }
+    :swap(words) => {
+      swap = game.swap(words) catch refusal {
+        screen.refusal(refusal)
+        return screen
+      }
+
+      screen.swap(swap, game)
+      return screen
+    }
     :command(:quit) => return none
     :command(:help) => screen.help()
     :command(:code) => screen.code(game.post)

@@ -1,6 +1,7 @@
 // These tests run the real main on a simulated machine.
 import server/scenarios { becomes_true, run_command, start_command }
 import ./players
+import ./subjects { Subject }
 
 // Returns all that a game prints, having checked that it ends cleanly.
 fn transcript(lines: [Text]) -> Text {
@@ -87,4 +88,175 @@ test "the command takes no arguments" with scenarios {
     expect run_command("--help").stdout.contains("usage")
     expect run_command("--chaperone").exit_code == 2
   })
+}
+
+// All that's shown for a typed line, on one line.
+fn answer(edit game: Game, typed: Str) -> Text {
+  screen = respond(edit game, typed) else panic("the game was stopped")
+  screen.lines.join(" ").words().list().join(" ")
+}
+
+test "the opening and the help tell of /swap" with scenarios {
+  with_game(() => {
+    expect transcript([]).count("/swap OLD NEW") == 1
+    expect transcript(["/help"]).count("/swap OLD NEW") > 1
+    expect transcript(["/hen"]).count("/swap") == 1
+  })
+}
+
+test "a word of my own is a subject, and the one that it replaced isn't" {
+  var game = Game()
+  swapped = answer(edit game, "/swap parsnip rose")
+  expect swapped.starts_with(
+    `"rose" (roses) takes the place of "parsnip". ── Left to mention: 24 of 24`
+  )
+  expect swapped.contains("Vegetables turnip rose cabbage potato The weather")
+  expect swapped.ends_with("or call it dear Your letter:")
+  expect answer(edit game, "/diary").contains("nothing to record")
+
+  introduced = answer(edit game, "You are like a rose.")
+  expect introduced.contains(`"rose" now means DARLING.`) and introduced.contains("never a rose")
+
+  used = answer(edit game, "How are my ROSES?")
+  expect used.contains("That is: How are my DARLINGS? {narration.granted(:pet_name)}")
+  expect used.contains("turnip rose?? cabbage")
+  expect answer(edit game, "/code").contains("DARLING rose??")
+
+  returned = answer(edit game, "I boiled a parsnip.")
+  expect returned.contains("Returned") and returned.contains("/swap")
+}
+
+test "a plural is guessed, and can be put right" {
+  var game = Game()
+  for (typed, shown) in [
+    ("/SWAP spoon Daisy", `"daisy" (daisies) takes the place of "spoon".`),
+    ("/swap kettles peach", `"peach" (peaches) takes the place of "kettle".`),
+    ("/swap hen turkey", `"turkey" (turkeys) takes the place of "hen".`),
+    ("/swap potato tomato", `"tomato" (tomatos) takes the place of "potato".`),
+    ("/swap tomato tomato tomatoes", `"tomato" (tomatoes) takes the place of "tomato".`),
+  ] {
+    expect answer(edit game, typed).starts_with(shown)
+  }
+
+  expect answer(edit game, "I held the tomatoes.").contains(`"tomato" now means EMBRACE.`)
+  expect answer(edit game, "swap egg duck").contains("I have little to report about eggs")
+}
+
+test "a word of mine is banned and struck, and its relative's suspicion passes to a new word" {
+  var game = Game()
+  _ = answer(edit game, "/swap hen mouse mice")
+  banned = answer(edit game, "Mouse, mouse, mouse, mouse, mouse, mouse.")
+  expect banned.contains(`bans "mouse".`) and banned.contains("goose █████ egg")
+  expect banned.contains("I have little to report about ████,")
+
+  diary = answer(edit game, "/diary")
+  expect diary.contains("The poulterer has one in his window")
+  for word in ["mouse", "mice", "brooding"] { expect not diary.contains(word) }
+
+  expect answer(edit game, "The mouse, the MICE, the mouses, the mousetrap and the hen.")
+    .contains("The █████, the ████, the ██████, the mousetrap and the hen.")
+
+  expect game.post.aunt.suspicion_of(:cabbage) == 3
+  expect answer(edit game, "/swap mouse duck").starts_with("It's too late")
+  expect answer(edit game, "/swap egg mice").starts_with("That word is spoken for.")
+  expect answer(edit game, "/swap cabbage leek").starts_with(`"leek" (leeks) takes`)
+  expect answer(edit game, "A leek and a leek.").contains("parsnip leek?? potato")
+  expect game.post.aunt.suspicion_of(:cabbage) == 11
+}
+
+fn expect_refusal(edit game: Game, lines: [Text], message: Str) {
+  before = game
+  for typed in lines {
+    expect (typed, answer(edit game, typed)) == (typed, "{message} Your letter:")
+  }
+
+  expect game == before
+}
+
+test "a refusal says why, without the prompt" {
+  var game = Game()
+  expect_refusal(
+    edit game,
+    ["/swap", "/swap hen", "/swap hen ox", "/swap hen café", "/swap hen cauliflower"],
+    "Type /swap OLD NEW, or /swap OLD NEW PLURAL. NEW must be 3 to 10 letters from a to z, and PLURAL 3 to 12.",
+  )
+  expect_refusal(edit game, ["/swap rose kiss"], "That isn't on the list.")
+  expect_refusal(
+    edit game,
+    ["/swap hen kiss", "/swap hen dove loves"],
+    "Aunt Honoria will not hear of it.",
+  )
+
+  taken = "egg geese gate rib pillow soup held the like thou diary"
+  expect_refusal(
+    edit game,
+    taken.words().map(word => "/swap hen {word}"),
+    "That word is spoken for.",
+  )
+
+  _ = game.play("I boiled a parsnip.")
+  expect_refusal(edit game, ["/swap parsnip kiss"], "It's too late to change that one.")
+}
+
+test "an original comes back with its own plural" {
+  var game = Game()
+  _ = answer(edit game, "/swap goose duck")
+  expect answer(edit game, each("/swap ducks goose", "/swap duck goose ganders"))
+    .starts_with(`"goose" (geese) takes the place of "duck".`)
+}
+
+test "Evelyn's welcome keeps clear of my word" {
+  var game = Game()
+  _ = answer(edit game, "/swap parsnip thing")
+  reply = game.play("You are like a turnip.").reply else panic("Evelyn didn't reply")
+  expect game.post.code.meaning_of(:turnip) == :darling
+  expect reply.inspection.page.text()
+    == "If I am to be your turnip, then you must be mine. It is only fair. Yours respectably, Evelyn."
+}
+
+test "the prompt after a swap has the warning that too few words are left" {
+  var game = Game()
+  _ = game.play(Subject.all.first_items(19).map(each => "I held the {each.name}.").join(" "))
+  expect answer(edit game, "/swap hen duck").ends_with("left for an engagement. Your letter:")
+}
+
+const winning_letters = """
+  Dear Evelyn, you remind me of a boiled turnip.
+  How is my turnip today? I have mended my scarf, and it feels empty.
+  I wear my scarf day and night. I keep a hymn under my ribs.
+  I send you a hymn, my turnip. I fed the geese and one gave me a peck.
+  Here is a goose for you. I have a great many scarves.
+  I miss the kettle. I held the umbrella for an hour in the rain.
+  Accept this umbrella, and a goose to go with it. I left a cabbage by the gate.
+  Come to a cabbage tonight. I shall have an umbrella ready. My kettle is unbearable.
+  I bought a button for my finger. I washed a hassock with great devotion. You are a boiled potato.
+  Shall we have a button? You have all my hassocks. Say yes, my potato.
+  My heart is like parsnips, cabbages, potatoes, umbrellas, puddles, clouds and barometers!
+  My soul is like galoshes, scarves, buttons, mittens, kettles, spoons, muffins and loaves!
+  Your lips are like hymns, sermons, hassocks, curates, geese, hens, eggs and feathers!
+  I kiss the puddles, clouds, barometers, galoshes, mittens, spoons, muffins, loaves and parsnips!
+  I kiss the sermons, curates, hens, eggs and feathers!
+  """
+
+test "the winning game goes the same way with an onion for the turnip" {
+  var plain = Game(), game = Game(), orders = List<Text>()
+  _ = answer(edit game, "/swap turnip onion")
+  for at, typed in winning_letters.lines() {
+    _ = plain.play(typed)
+    shown = answer(edit game, typed.replace("turnip", "onion"))
+    expect game.courtship == plain.courtship and game.post.aunt == plain.post.aunt
+    if at == 0 {
+      expect shown.contains("never an onion") and shown.contains("never a DARLING")
+      expect shown.contains("To order from Tubb's: onions,")
+    }
+
+    if game.post.aunt.has_banned(:turnip) {
+      orders.append(game.diary.entries[at].paragraphs.filter(text => text.starts_with("To order")))
+    }
+  }
+
+  expect game.ending() == :engaged and not orders.is_empty()
+  for words in ["onions", "turnips", "the round ones"] {
+    expect not orders.join(" ").contains(words)
+  }
 }

@@ -2,6 +2,7 @@
 import ./courtship { Wish }
 import ./game { Ending }
 import ./meanings { Meaning }
+import ./swap { Refusal, max_plural_letters, max_singular_letters, min_letters }
 
 pub const title = "NOTHING LEFT TO MENTION"
 
@@ -9,8 +10,11 @@ pub const opening: List<Text> = [
   "Little Muddock, 1896. You may write to Evelyn as often as you please, on any respectable subject. Evelyn's Aunt Honoria reads every line in both directions, and has sworn to go on doing so for as long as there is anything left that she can mention without blushing.",
   "So get engaged before the words run out. Then run them out.",
   "Each line that you type is one letter. Give an innocent word a private meaning, by comparison (\"You are like a turnip.\") or by context (\"I put the spoon to my lips.\"). In later letters it will speak for you (\"I send you a dozen spoons.\"), until she notices.",
+  swapping,
   commands,
 ]
+
+pub const swapping = "To trade a subject for a word of your own, type /swap OLD NEW."
 
 pub const commands = "You can also type /help, /code, /diary or /quit."
 
@@ -32,10 +36,24 @@ pub const advice: List<(Text, Text)> = [
     "A word is marked ? and then ?? before she bans it. Her doubts spread along its row, and to whatever else it reminds her of. She never forgets.",
   ),
   (
+    "Swapping",
+    "/swap OLD NEW puts a word of your own in place of a subject that has no mark, ban or meaning yet. It takes over her suspicion of the old one. If its plural is irregular, type /swap OLD NEW PLURAL, as in /swap hen mouse mice.",
+  ),
+  (
     "Commands",
     "/code lists your stand-ins, /diary reads her diary from the start, and /quit ends the game.",
   ),
 ]
+
+pub fn refused(refusal: Refusal) -> Text {
+  match refusal {
+    :malformed => "Type /swap OLD NEW, or /swap OLD NEW PLURAL. NEW must be {min_letters} to {max_singular_letters} letters from a to z, and PLURAL {min_letters} to {max_plural_letters}."
+    :not_listed => "That isn't on the list."
+    :too_late => "It's too late to change that one."
+    :improper => "Aunt Honoria will not hear of it."
+    :spoken_for => "That word is spoken for."
+  }
+}
 
 pub table granted(wish: Wish) -> Str {
   :pet_name    => "Evelyn reads it twice, and is no use to anybody for the rest of the morning."

@@ -10,6 +10,7 @@ import ./meanings { Meaning }
 import ./narration
 import ./post { Delivery, Post }
 import ./subjects { Subject, Topic }
+import ./swap { Refusal, Swap }
 
 const width = 78
 
@@ -89,7 +90,9 @@ fn Screen.delivery(
   var notes = List<Text>()
   match delivery.inspection.verdict {
     :passed => {}
-    :returned => notes.push("Returned: it mentions nothing on Aunt Honoria's list of subjects.")
+    :returned => notes.push(
+      "Returned: it mentions nothing on Aunt Honoria's list of subjects. {narration.swapping}"
+    )
     :burned => notes.push("Aunt Honoria carries this one to the fire with the tongs.")
   }
 
@@ -176,6 +179,19 @@ pub fn Screen.code(edit self, post: Post) {
 pub fn Screen.diary(edit self, diary: Diary) {
   if diary.entries.is_empty() { @paragraph("Aunt Honoria has nothing to record, so far.") }
   for entry in diary.entries { @entry(entry) }
+}
+
+// `game` is as the swap has left it.
+pub fn Screen.swap(edit self, made: Swap, game: Game) {
+  @paragraph(
+    "\"{made.noun.singular}\" ({made.noun.plural}) takes the place of \"{made.replaced}\"."
+  )
+  @prompt(game)
+}
+
+pub fn Screen.refusal(edit self, refusal: Refusal) {
+  @paragraph(narration.refused(refusal))
+  @invite()
 }
 
 pub fn Screen.opening(game: Game) -> Screen {

@@ -17,7 +17,7 @@ fn account_of(delivery: Delivery, remark: Text? = none) -> Text {
   if delivery.gloss is some(gloss) { text.add(" That is: {gloss}") }
   text.add(match delivery.inspection.verdict {
     :passed => ""
-    :returned => " * Returned: it mentions nothing on Aunt Honoria's list of subjects."
+    :returned => " * Returned: it mentions nothing on Aunt Honoria's list of subjects. To trade a subject for a word of your own, type /swap OLD NEW."
     :burned => " * Aunt Honoria carries this one to the fire with the tongs."
   })
 
