@@ -44,3 +44,12 @@ expect_text '"hen" now means DARLING.'
 # This one has to look ahead for Evelyn's name after each time of day.
 { echo hen; yes '9 p.m., My dear Evelyn,' | head -n 40000; } | tr '\n' ' ' | "$PROGRAM" > out
 expect_text '"hen" now means DARLING.'
+
+# There's no limit on swaps, and each spelling is remembered. This makes 10,000, of "baaaa" and so on.
+{
+  seq 10000 19999 | tr 0-9 a-j | awk -v last=hen '{ print "/swap", last, $1; last = $1 }'
+  echo '/swap egg baaaa'
+  echo 'You are like a bjjjj.'
+} | "$PROGRAM" > out
+expect_text 'That word is spoken for.'
+expect_text '"bjjjj" now means DARLING.'
