@@ -4,6 +4,7 @@ import ./code
 import ./courtship { Courtship, Wish }
 import ./diary { Diary, Entry }
 import ./letter
+import ./lexicon
 import ./meanings { Meaning }
 import ./post { Delivery, Post }
 import ./subjects { Subject }
@@ -33,6 +34,12 @@ pub fn Game.new() -> Game {
   claim result.courtship.granted == 0
   claim every subject: Subject {
     result.post.code.meaning_of(subject) is none and result.post.aunt.suspicion_of(subject) == 0
+  }
+
+  claim every subject: Subject {
+    every word: Text {
+      result.post.lexicon.spells(subject, word) == subject.is_spelled(word)
+    }
   }
 
   Game { post: Post(), courtship: Courtship(), diary: Diary(), evelyn: Sweetheart() }
@@ -72,6 +79,27 @@ pub fn Game.is_short_of_words(self) -> Bool {
 
 // Takes the words after "/swap", in lower case. No day passes.
 pub fn Game.swap(edit self, words: [Text]) -> Swap {
+  // A swap changes only how one subject is spelled, and a refused one changes nothing.
+  claim if fails { identical(self, old self) }
+  claim identical(self, Game { ..old self, post: @post })
+  claim @post.aunt == old @post.aunt and @post.code == old @post.code
+  claim if succeeds {
+    (old @post.lexicon).spells(result.subject, words[0])
+      and result.noun.singular == words[1]
+      and lexicon.is_respelled(old @post.lexicon, @post.lexicon, result.subject, result.noun)
+  }
+
+  // No word escapes a mark or a ban, or loses its meaning, and no improper word becomes a subject.
+  claim if succeeds {
+    @post.aunt.suspicion_of(result.subject) < 5
+      and @post.code.meaning_of(result.subject) is none
+      and every word: Text {
+        if result.noun.is_spelled(word) { not letter.is_improper(word) }
+      }
+  }
+
+  claim @shortfall() == (old self).shortfall()
+
   proposed = swap.propose(words, @post)
   @post.respell(proposed.subject, proposed.noun)
   proposed

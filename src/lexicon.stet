@@ -6,6 +6,12 @@ pub type Lexicon {
   swapped_in: [Noun?; 24] = [none; 24],  // for each Subject, by its position
   owners: Map<Text, Subject> = Map(),    // for every spelling that was ever swapped in
 }
+  // A subject owns its spellings, so no two subjects share one.
+  claim every subject: Subject {
+    every word: Text {
+      if @spells(subject, word) { @owner(word) == subject }
+    }
+  }
 
 pub fn Lexicon.new() -> Lexicon { Lexicon {} }
 
@@ -28,6 +34,9 @@ pub fn Lexicon.owner(self, word: Str) -> Subject? { subjects.named(word) else @o
 
 // Takes a word in lower case.
 pub fn Lexicon.named(self, word: Str) -> Subject? {
+  // Each subject is known by the spellings that it has now, and by no other word.
+  claim every subject: Subject { (result == subject) == @spells(subject, word) }
+
   subject = try @owner(word)
   is_current = word == @plural(subject) or word.strip_prefix(@singular(subject)) is some("" | "s")
   if is_current { subject } else { none }
@@ -38,8 +47,25 @@ pub fn Lexicon.can_respell(self, subject: Subject, noun: Noun) -> Bool {
   noun.spellings().all(word => @owner(word) is none or @owner(word) == subject)
 }
 
+// Whether `after` has the noun for this subject, and every other subject as it was. No spelling
+// changes its owner, so none can pass to a second subject.
+pub spec fn is_respelled(before: Lexicon, after: Lexicon, subject: Subject, noun: Noun) -> Bool {
+  after.singular(subject) == noun.singular
+    and after.plural(subject) == noun.plural
+    and (every other: Subject {
+      if other != subject {
+        after.singular(other) == before.singular(other)
+          and after.plural(other) == before.plural(other)
+      }
+    })
+    and every word: Text {
+      if before.owner(word) is some(owner) { after.owner(word) == owner }
+    }
+}
+
 pub fn Lexicon.respell(edit self, subject: Subject, noun: Noun) {
   require @can_respell(subject, noun)
+  claim is_respelled(old self, self, subject, noun)
 
   for word in noun.spellings() { @owners[word] = subject }
   @swapped_in[Int(subject)] = noun

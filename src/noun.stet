@@ -27,6 +27,10 @@ pub fn Noun.new(singular: Str, plural: Str? = none) -> Noun {
   Noun { singular, plural: guess_plural(singular) }
 }
 
+pub spec fn Noun.is_spelled(self, word: [u8]) -> Bool {
+  word == @singular or word == @plural or word == @singular.bytes + "s"
+}
+
 pub fn Noun.spellings(self) -> [Text; 3] { [@singular, @plural, @singular + "s"] }
 
 test guess_plural {
