@@ -17,6 +17,7 @@ Evelyn takes the second as "How is my DARLING? I send you an enormous EMBRACE."
 - **Introduce** a stand-in by comparing it to Evelyn or to an older stand-in, or by putting it in a sentence with a hint such as *lips*, *heart* or *midnight*. It speaks from the next letter on.
 - **She suspects** words that are repeated, or that share a sentence with a warm word, a comparison, a blot or a subject from another topic. Her doubts spread to related words. Evelyn's letters count too.
 - **A banned word** is struck from every later letter, in the singular and the plural. A disguised spelling, such as "h e n" or "hén", is another word. It isn't struck, and says nothing to Evelyn.
+- **Bring your own words** with `/swap OLD NEW`, as described below.
 - `/help` gives advice, `/code` lists your stand-ins, `/diary` shows the diary so far, and `/quit` or the end of input stops. Nothing is saved.
 
 The prompt says "Too few words are left for an engagement" when the meanings that Evelyn's remaining wishes need, and that have no permitted stand-in, outnumber the permitted subjects with no meaning. You can play on, and still grant the wishes that you have words for. The warning only counts words, so a game can be lost before it appears.
@@ -25,11 +26,27 @@ Hints and comparisons are found by fixed words and simple grammar, so other phra
 - A greeting is a sentence of its own, and whatever looks like one is one, even "My kisses, Evelyn,". So "My kisses, Evelyn, are like muffins on your lips" is misread as two sentences, and introduces muffin in spite of its blot.
 - After "a.m." or "p.m.", a capital is what begins a new sentence. So "Meet me at 9 p.m. Monday with the umbrella" is read as two, and "We met at 9 p.m. the umbrella is wet" as one. You can still address Evelyn there, if you set the name off: "at 9 p.m., Evelyn, with the umbrella".
 
+## Words of your own
+
+    /swap parsnip rose
+    /swap hen mouse mice
+
+`/swap OLD NEW`, or `/swap OLD NEW PLURAL`, trades a subject that has no mark, ban or meaning for a word of yours. No day passes. The new word takes over the old one's place, topic, relatives and suspicion, and the old one becomes an ordinary word.
+
+NEW is 3 to 10 letters from a to z, and PLURAL is 3 to 12. A word is refused if one of its spellings is improper, has ever belonged to another place in this game, or already means something to the game, as *gate*, *soup*, *like* and *diary* do.
+
+The game has no dictionary, so it guesses.
+- **Plurals.** It adds *es* after *s, x, z, ch* or *sh*, turns *y* after a consonant into *ies*, and otherwise adds *s*. That gives "tomatos", "mouses", "leafs" and "stomaches", so type the plural for such words. You can mend one with `/swap tomato tomato tomatoes`, until it's marked or has a meaning. A plural that the game doesn't know is an ordinary word, and one like "sheep" is taken for the singular. The original 24 always keep their own.
+- **A or an.** A word takes *an* just if it begins with *a, e, i, o* or *u*, so Evelyn will write "an unicorn" and "a hour".
+- **The game can't tell whether a word is a decent noun,** or a noun at all, or suits its row. Aunt Honoria will order roses from the greengrocer.
+
+Evelyn avoids a stock line that happens to have one of your words in it. With a word as common as "have" there may be no other line, and then it counts as a mention.
+
 ## What's proved
-These hold for every letter, yours or Evelyn's.
+These hold for every letter, yours or Evelyn's, and for your own words as for the original subjects.
 
 **Striking**
-- A letter is split into whole words, and nothing legible is lost. A word is a subject just if, in lower case, it's that subject's singular, its English plural, or its singular with an *s*.
+- A letter is split into whole words, and nothing legible is lost. A word is a subject just if, in lower case, it's that subject's singular, its plural, or its singular with an *s*, as the table now has it.
 - Every banned subject and improper word is printed as one █ for each of its characters. Every other word, and all the punctuation, is left as it was.
 - A word that your letter gets banned is already struck from the reply.
 
@@ -45,12 +62,18 @@ These hold for every letter, yours or Evelyn's.
 - There's a "That is:" text just when a letter says something. It has the sentences with stand-ins, in order, and no others. Each stand-in is replaced by its meaning, in the singular or the plural, and an *a* or *an* directly before it is made to fit. No other word changes, so blots stay blots.
 
 **A round**
-- A new game has no stand-ins, no suspicion and no wish granted.
+- A new game has the original subjects, with their English plurals. It has no stand-ins, no suspicion and no wish granted.
 - The current wish is granted just if your letter is passed, and has a permitted stand-in from an earlier letter for each of its meanings. Nothing else advances the courtship.
 - Evelyn answers every letter that isn't returned, while a subject is left.
 - The game has an ending just when every subject is banned, and the wishes that were granted decide which.
 - Too few words are left just when the meanings that are still needed, and have no permitted stand-in, outnumber the permitted subjects with no meaning. Once that's so, it's so after every later round, and the game doesn't end in an engagement.
 - Working out a round never loops forever.
+
+**Swaps**
+- A swap changes only how one subject is spelled: the one that OLD names now has NEW as its singular. A refused swap changes nothing, and a round changes no spelling.
+- No spelling ever belongs to two places in the table in one game.
+- A subject that's marked, is banned or has a meaning is never swapped, and no word with an improper spelling is swapped in.
+- A swap doesn't change whether too few words are left.
 
 ## Where the proofs stop
 They cover the calls that return, so they don't rule out a crash. A few indexes and sums are checked at run time. These are only tested:
@@ -60,6 +83,7 @@ They cover the calls that return, so they don't rule out a crash. A few indexes 
 - That each hinting verb means and costs the same in every form, and that the title "Miss" isn't one.
 - That every form of the eight improper verbs is improper, and that "a.m." and "p.m." make no comparison.
 - How much suspicion a letter earns, and how it spreads, which are compared with a plain model.
-- What Evelyn and the diary say, and that a reply is never returned or burned.
+- Reading a `/swap` line, the plural that a new word gets, and which words the rules already read. Also that a swap is accepted whenever it should be, and which refusal is given, which are compared with a plain model.
+- What Evelyn and the diary say, even of your own words, and that a reply is never returned or burned.
 - That the screen shows each letter, its "That is:" text and its reports as they were worked out. Also that the prompt gives its warning just when too few words are left, and whether a meaning "needs a word" or has none left.
 - That careful writing can win, and that every exchange brings the end nearer, even if all your subjects are struck.
