@@ -37,9 +37,8 @@ pub fn Game.new() -> Game {
   }
 
   claim every subject: Subject {
-    every word: Text {
-      result.post.lexicon.spells(subject, word) == subject.is_spelled(word)
-    }
+    result.post.lexicon.singular(subject) == subject.name
+      and result.post.lexicon.plural(subject) == subject.plural
   }
 
   Game { post: Post(), courtship: Courtship(), diary: Diary(), evelyn: Sweetheart() }
@@ -69,6 +68,7 @@ pub fn Game.is_short_of_words(self) -> Bool {
     @courtship.still_needs(meaning) and @post.usable(meaning).is_empty()
   })
 
+  // These tie the two counts to those of the shortfall.
   prove every meaning: Meaning {
     @lacks(meaning) == (@courtship.still_needs(meaning) and @post.usable(meaning).is_empty())
   }

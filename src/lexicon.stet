@@ -64,7 +64,7 @@ pub spec fn is_respelled(before: Lexicon, after: Lexicon, subject: Subject, noun
 }
 
 pub fn Lexicon.respell(edit self, subject: Subject, noun: Noun) {
-  require @can_respell(subject, noun)
+  proved require @can_respell(subject, noun)
   claim is_respelled(old self, self, subject, noun)
 
   for word in noun.spellings() { @owners[word] = subject }

@@ -98,7 +98,11 @@ pub fn Post.send(edit self, letter: Letter) -> Delivery {
 }
 
 // The chaperone and the code go by a subject's place, so neither needs to be told.
-pub fn Post.respell(edit self, subject: Subject, noun: Noun) { @lexicon.respell(subject, noun) }
+pub fn Post.respell(edit self, subject: Subject, noun: Noun) {
+  proved require @lexicon.can_respell(subject, noun)
+
+  @lexicon.respell(subject, noun)
+}
 
 // The chaperone does and thinks the same about a letter, whatever its words privately mean.
 pub fn is_judged_alike(
