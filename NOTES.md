@@ -1,7 +1,7 @@
 # Notes
 
 ## Open questions
-- Is *for* spoken for? The ticket's list of words that the rules already read doesn't name it, but it's what makes "long for" a hint. It's refused for now. If it could be banned, the chaperone would find "long ███" warm or not by what's under the blot, against rule 2.
+- Should a postscript show a word that has been banned since I wrote it? The ticket quotes my sentence "as it left Aunt Honoria's hands", but rule 1 lets no banned word through in a later letter. Rule 1 is kept, so Evelyn then has by heart "You are like a ██████.", and the blot costs nothing.
 
 ## Rules that must always hold
 1. A banned word never gets through in a later letter, mine or my sweetheart's, in the singular or the plural. No innocent word is struck with it.
@@ -19,6 +19,8 @@
 13. A swap changes only how one subject is spelled, and a refused one changes nothing.
 14. No spelling ever belongs to two places in the table in one game.
 15. Every rule here holds for my own words, as it does for the original subjects.
+16. A postscript changes no suspicion, ban, meaning or wish, then or later.
+17. Evelyn quotes only a sentence of mine that arrived.
 
 ## Other rules that a player would notice
 - The respectable subjects are the words now in the 24 places of the table that the player is shown. Only those can be stand-ins, or come under suspicion.
@@ -74,3 +76,10 @@
 - For a word of mine, each place has a second incident and euphemism, which suit its topic and don't describe its original subject. No two words in a game share either.
 - A banned word of mine is struck wherever the diary's own wording happens to have it. The headings, the notices, the endings and the narration of a granted wish are never struck or reworded.
 - The opening, `/help` and the notice on a returned letter tell of `/swap`. The answer to an unknown command lists only the other four.
+
+### Postscripts
+- The reply to a letter that grants a wish ends with `P.S. I have it by heart: "You are like a turnip."` It's a paragraph of its own, after the signature and before any "That is:" text or notices, and is indented and wrapped like the reply. No other reply has one, and with no reply there's none.
+- It quotes my earliest sentence, in an earlier letter, that gave a word the first meaning that the prompt lists for the wish. It doesn't matter which word granted the wish. If only Evelyn's sentences have given that meaning, there's no postscript.
+- The quotation has my words and capitals, and the punctuation and numbers that a "That is:" text would give the sentence. No stop is added, and no space is left before the closing quote.
+- By rule 1, a postscript loses the same banned words as the rest of its reply. That goes by the table as it is now, so a word that I've since swapped out is never struck, and one that I've since swapped in can be. So can Evelyn's own "have".
+- A postscript earns no suspicion, makes no later mention a repeat, introduces nothing, and has no part in the "That is:" text or the diary.
