@@ -8,6 +8,9 @@ part gloss, learning_rules
 
 pub data StandIn { subject: Subject, meaning: Meaning }
 
+// A new stand-in, and the position in its letter of the sentence that gave it its meaning.
+pub data Lesson { subject: Subject, meaning: Meaning, at: Size }
+
 pub type Code {
   meanings: [Meaning?; 24] = [none; 24],  // for each Subject, by its position
 }
@@ -80,19 +83,19 @@ pub fn Code.introduction(self, sentence: Sentence) -> StandIn? {
   StandIn { subject, meaning: try (hinted_meaning(sentence) else @compared_meaning(sentence)) }
 }
 
-// Returns the stand-ins that the letter introduces.
-pub fn Code.learn(edit self, letter: Letter) -> List<StandIn> {
+// Returns the stand-ins that the letter introduces, in order.
+pub fn Code.learn(edit self, letter: Letter) -> List<Lesson> {
   claim has_learned(old self, self, letter.sentences)
   claim are_new(result, old self, self)
 
   // The whole letter is read by the code that it arrived to.
   before = self
-  var learned = List<StandIn>()
-  for sentence in letter.sentences {
+  var learned = List<Lesson>()
+  for at, sentence in letter.sentences {
     stand_in = before.introduction(sentence) else continue
     if @meaning_of(stand_in.subject) is not none { continue }
     @meanings[Int(stand_in.subject)] = stand_in.meaning
-    learned.push(stand_in)
+    learned.push(Lesson { subject: stand_in.subject, meaning: stand_in.meaning, at })
   }
 
   learned

@@ -4,7 +4,7 @@ import ./originals { parse }
 
 // Returns what the last of these letters introduces.
 fn taught(letters: [Str]) -> List<(Subject, Meaning)> {
-  var code = Code(), learned = List<StandIn>()
+  var code = Code(), learned = List<Lesson>()
   for typed in letters { learned = code.learn(parse(typed)) }
   learned.map(stand_in => (stand_in.subject, stand_in.meaning))
 }

@@ -76,7 +76,7 @@ pub spec fn keeps_meanings(before: Code, after: Code) -> Bool {
 }
 
 // Whether these are just the stand-ins that `after` has and `before` hasn't.
-pub spec fn are_new(learned: [StandIn], before: Code, after: Code) -> Bool {
+pub spec fn are_new(learned: [Lesson], before: Code, after: Code) -> Bool {
   (every new in learned {
     before.meaning_of(new.subject) is none and after.meaning_of(new.subject) == new.meaning
   })

@@ -358,6 +358,19 @@ pub fn Letter.gap_after(self, at: Size) -> Str {
   divide(@sentences[at], next.words[0]).0
 }
 
+// One sentence by itself, with its own punctuation and numbers.
+pub fn Letter.quote(self, at: Size) -> Text {
+  require at < @sentences.size
+
+  var text = ""
+  for position, word in @sentences[at].words {
+    text.add(@gap_before(at, position))
+    text.add(word.written)
+  }
+
+  (text + @gap_after(at)).trim()
+}
+
 pub fn Word.subject(self) -> Subject? {
   if @kind is :subject(subject) { subject } else { none }
 }

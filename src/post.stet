@@ -1,7 +1,7 @@
 // The one road that every letter takes, whoever wrote it: past the chaperone, and then to its
 // reader.
 import ./chaperone { Chaperone, Inspection }
-import ./code { Code, StandIn }
+import ./code { Code, Lesson, StandIn }
 import ./letter { Letter }
 import ./lexicon { Lexicon }
 import ./meanings { Meaning }
@@ -18,7 +18,7 @@ pub data Delivery {
   inspection: Inspection,
   said: List<StandIn> = [],
   gloss: Text? = none,  // the letter as its reader takes it, if it says anything
-  learned: List<StandIn> = [],
+  learned: List<Lesson> = [],
 }
 
 pub fn Post.new() -> Post { Post { lexicon: Lexicon(), aunt: Chaperone(), code: Code() } }
