@@ -3,7 +3,8 @@ import ./chaperone { Inspection }
 import ./code
 import ./courtship { Courtship, Wish }
 import ./diary { Diary, Entry }
-import ./letter
+import ./keepsakes { Keepsakes }
+import ./letter { Letter }
 import ./lexicon
 import ./meanings { Meaning }
 import ./post { Delivery, Post }
@@ -18,13 +19,15 @@ pub type Game {
   pub readonly courtship: Courtship,
   pub readonly diary: Diary,
   evelyn: Sweetheart,
+  keepsakes: Keepsakes,
 }
 
 pub data Round {
   sent: Delivery,
   granted: Wish?,
-  reply: Delivery?,  // none if the letter was returned, or left Evelyn nothing to mention
-  entry: Entry?,     // none if the letter was returned
+  reply: Delivery?,     // none if the letter was returned, or left Evelyn nothing to mention
+  postscript: Letter?,  // the end of the reply, if it has one
+  entry: Entry?,        // none if the letter was returned
 }
 
 pub type Ending = engaged | unfinished | unspoken
@@ -41,7 +44,13 @@ pub fn Game.new() -> Game {
       and result.post.lexicon.plural(subject) == subject.plural
   }
 
-  Game { post: Post(), courtship: Courtship(), diary: Diary(), evelyn: Sweetheart() }
+  Game {
+    post: Post(),
+    courtship: Courtship(),
+    diary: Diary(),
+    evelyn: Sweetheart(),
+    keepsakes: Keepsakes(),
+  }
 }
 
 // This is none while there's something left to mention.
@@ -196,7 +205,7 @@ pub fn Game.play(edit self, typed: Str) -> Round {
 
   sent = @post.send(letter.parse(typed, @post.lexicon))
   if sent.inspection.verdict == :returned {
-    return Round { sent, granted: none, reply: none, entry: none }
+    return Round { sent, granted: none, reply: none, postscript: none, entry: none }
   }
 
   heard = sent.said.map(said => said.meaning)
@@ -207,14 +216,18 @@ pub fn Game.play(edit self, typed: Str) -> Round {
   }
 
   granted = @courtship.hear(heard)
-  var reply: Delivery? = none, inspections: List<Inspection> = [sent.inspection]
+  var reply: Delivery? = none, postscript: Letter? = none
+  var inspections: List<Inspection> = [sent.inspection]
   if @ending() is none {
+    if granted is some(wish) { postscript = @keepsakes.postscript(wish, @post) }
     delivery = @post.send(@evelyn.reply(sent, @courtship.wanted(), @post))
     inspections.push(delivery.inspection)
     reply = delivery
   }
 
+  // Evelyn quotes only an earlier letter, so this comes after the postscript.
+  @keepsakes.keep(sent)
   entry = @diary.write(inspections, @post.aunt, @post.lexicon)
   proof shortfall_never_falls(old self, self)
-  Round { sent, granted, reply, entry }
+  Round { sent, granted, reply, postscript, entry }
 }

@@ -56,6 +56,13 @@ test "Evelyn replaces a word that the current wish needs, and the diary notices 
   expect game.play("My turnip!").granted == :pet_name
 }
 
+test "there's no postscript if only Evelyn, or the granting letter itself, gave the meaning" {
+  var game = Game()
+  _ = game.post.send(letter.parse("You shall be my sweet hen.", game.post.lexicon))
+  round = game.play(each("How is my hen?", "You are like a spoon. How is my hen?"))
+  expect round.granted == :pet_name and round.reply is not none and round.postscript is none
+}
+
 test "a returned letter gets no reply" {
   var game = Game()
   expect game.play("How do you do?").reply is none

@@ -1,6 +1,9 @@
 // The player's sentences that Evelyn has by heart.
+import ./courtship { Wish }
+import ./letter { Letter }
 import ./meanings { Meaning }
-import ./post { Delivery }
+import ./phrasebook
+import ./post { Delivery, Post }
 
 // These are plain text, since a swap can change which of their words are subjects.
 pub type Keepsakes {
@@ -19,4 +22,11 @@ pub fn Keepsakes.keep(edit self, sent: Delivery) {
       @sentences[Int(new.meaning)] = sent.inspection.page.quote(new.at)
     }
   }
+}
+
+// This isn't sent through the post, so it costs and teaches nothing. It's still part of a letter,
+// and so loses any word that's banned by now.
+pub fn Keepsakes.postscript(self, wish: Wish, post: Post) -> Letter? {
+  sentence = try @sentence_for(wish.meanings()[0])
+  post.aunt.strike(letter.parse(phrasebook.postscript(sentence), post.lexicon))
 }

@@ -161,3 +161,5 @@ pub const closings: List<Text> = [
   "In haste, and under supervision, Evelyn.",
   "Aunt sends her regards. Evelyn.",
 ]
+
+pub fn postscript(sentence: Str) -> Text { "P.S. I have it by heart: \"{sentence}\"" }

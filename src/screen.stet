@@ -5,6 +5,7 @@ import ./chaperone { Ban }
 import ./courtship { Wish }
 import ./diary { Diary, Entry }
 import ./game { Game, Round }
+import ./letter { Letter }
 import ./lexicon { Lexicon }
 import ./meanings { Meaning }
 import ./narration
@@ -79,9 +80,15 @@ fn Screen.delivery(
   delivery: Delivery,
   lexicon: Lexicon,
   remark: Text? = none,
+  postscript: Letter? = none,
 ) {
   @heading(title)
   @wrap("  ", delivery.inspection.page.text())
+  if postscript is some(added) {
+    @gap()
+    @wrap("  ", added.text())
+  }
+
   if delivery.gloss is some(gloss) {
     @gap()
     @wrap("  That is: ", gloss)
@@ -216,7 +223,10 @@ pub fn Screen.round(edit self, round: Round, game: Game) {
     disappointment(round.sent, game.post),
   )
   if round.granted is some(wish) { @paragraph(narration.granted(wish)) }
-  if round.reply is some(reply) { @delivery("Evelyn's reply", reply, game.post.lexicon) }
+  if round.reply is some(reply) {
+    @delivery("Evelyn's reply", reply, game.post.lexicon, postscript: round.postscript)
+  }
+
   if round.entry is some(entry) { @entry(entry) }
 
   ending = game.ending() else return @prompt(game)

@@ -12,8 +12,9 @@ fn Screen.section(self, title: Str) -> Text? {
   squeezed(rest[..rest.find_where(line => line.starts_with("── ")) else rest.size].join(" "))
 }
 
-fn account_of(delivery: Delivery, remark: Text? = none) -> Text {
+fn account_of(delivery: Delivery, remark: Text? = none, postscript: Letter? = none) -> Text {
   var text = delivery.inspection.page.text()
+  if postscript is some(added) { text.add(" {added.text()}") }
   if delivery.gloss is some(gloss) { text.add(" That is: {gloss}") }
   text.add(match delivery.inspection.verdict {
     :passed => ""
@@ -74,7 +75,8 @@ test "each letter is shown as it was delivered, and each subject as it stands" (
     var mine = account_of(round.sent, disappointment(round.sent, game.post))
     if round.granted is some(wish) { mine.add(" {narration.granted(wish)}") }
     expect screen.section("Your letter") == squeezed(mine)
-    expect screen.section("Evelyn's reply") == round.reply.map(reply => squeezed(account_of(reply)))
+    expect screen.section("Evelyn's reply")
+      == round.reply.map(reply => squeezed(account_of(reply, postscript: round.postscript)))
 
     if game.ending() is not none { break }
     left = Subject.all.count(subject => game.post.aunt.suspicion_of(subject) < 15)

@@ -1,0 +1,145 @@
+// Evelyn's postscripts, as the screen shows them.
+import ./game { Game }
+import ./screen { Screen }
+import ./subjects { Subject }
+
+// All that's shown for a letter.
+fn shown_for(edit game: Game, typed: Str) -> Text {
+  round = game.play(typed)
+  var screen = Screen()
+  screen.round(round, game)
+  screen.lines.join("\n")
+}
+
+// What's between the quotes of the reply's postscript, if that fits on one line.
+fn quoted_in(shown: Str) -> Text? {
+  line = try shown.lines().first_where(each => each.contains("P.S."))
+  line.strip_prefix(`  P.S. I have it by heart: "`)?.strip_suffix(`"`) else panic("{line}")
+}
+
+fn quoted_after(edit game: Game, letters: [Str]) -> Text? {
+  for typed in letters[..letters.size - 1] { _ = game.play(typed) }
+  quoted_in(shown_for(edit game, letters[letters.size - 1]))
+}
+
+test "the reply to a letter that grants a wish ends with a postscript" {
+  var game = Game()
+  expect not shown_for(edit game, "You are like a turnip.").contains("P.S.")
+
+  shown = shown_for(edit game, "How is my turnip?")
+  expect shown.contains("""
+    ──
+      I remain, in all weathers, your own turnip. Yours, within reason, Evelyn.
+
+      P.S. I have it by heart: "You are like a turnip."
+
+      That is: I remain, in all weathers, your own DARLING.
+
+    ── Aunt Honoria's diary
+    """)
+  expect shown.contains(" turnip?? ")
+}
+
+test "it quotes one sentence, in my capitals" {
+  var game = Game()
+  _ = game.play("Dear Evelyn, I am well. Are you not like a TURNIP? The hen is laying.")
+  expect quoted_after(edit game, ["How is my turnip?"]) == "Are you not like a TURNIP?"
+}
+
+test "it quotes the earliest, whichever word grants the wish" {
+  var game = Game()
+  _ = game.play("You are like a turnip. You are like a muffin.")
+  shown = shown_for(edit game, "How is my muffin?")
+  expect quoted_in(shown) == "You are like a turnip."
+  expect shown.contains(" turnip? ")
+}
+
+test "it doesn't quote a letter that was burned" {
+  var game = Game()
+  expect game.play("Love, love, love. You are like a muffin.").sent.inspection.verdict == :burned
+  expect quoted_after(edit game, ["You are like a spoon.", "How is my spoon?"])
+    == "You are like a spoon."
+}
+
+test "each wish has the sentence for its first meaning" {
+  var game = Game()
+  letters: List<(Text, Text?)> = [
+    ("You are like a turnip. I miss the cloud.", none),
+    ("How is my turnip?", "You are like a turnip."),
+    ("The hens are well.", none),
+    ("I send you a cloud. I put the muffin next to my heart.", "I miss the cloud."),
+    ("All my muffins to my turnip.", "I put the muffin next to my heart."),
+  ]
+  for (typed, quoted) in letters { expect quoted_in(shown_for(edit game, typed)) == quoted }
+}
+
+test "it quotes a word of my own, and the number before it" {
+  var game = Game()
+  _ = game.swap(["parsnip", "rose"])
+  _ = game.play("3 roses remind me of you!")
+  shown = shown_for(edit game, "How is my rose?")
+  expect quoted_in(shown) == "3 roses remind me of you!"
+  expect shown.contains(" rose?? ")
+}
+
+test "it quotes my sentence, even if the wish is granted by a word that Evelyn offered" {
+  var game = Game()
+  letters: [Str] = ["You are a hen. " + "Hen! ".repeat(6), "Hen?", "My turnip!"]
+  expect quoted_after(edit game, letters) == "You are a ███."
+}
+
+test "a long postscript is wrapped, and comes before the notices" {
+  var game = Game()
+  _ = game.play("You are like a hen that has been left out all night on the steps of the town hall")
+  expect shown_for(edit game, "My hen, my own hen.").contains("""
+    Evelyn.
+
+      P.S. I have it by heart: "You are like a hen that has been left out all
+      night on the steps of the town hall"
+
+      That is: I remain, in all weathers, your own DARLING.
+
+      * Aunt Honoria blushes, and bans "hen".
+    """)
+}
+
+test "with no reply, there's no postscript" {
+  var game = Game()
+  _ = game.play("You are like a turnip.")
+  round = game.play(Subject.all.map(subject => "{subject.plural}. ".repeat(7)).join(""))
+  expect round.granted == :pet_name and round.reply is none and round.postscript is none
+}
+
+test "a word that has been banned since is struck, even by the letter that grants the wish" {
+  var game = Game()
+  _ = game.play("You are like a turnip among HENS. You are like a spoon.")
+  _ = game.play("Hen, hen, hen, hen.")
+  expect quoted_after(edit game, ["Turnip, turnip, turnip, turnip."])
+    == "You are like a ██████ among ████."
+}
+
+test "a word that only the reply gets banned is still in its postscript" {
+  var game = Game()
+  _ = game.play("You are like a hen.")
+  shown = shown_for(edit game, "My hen, my own hen.")
+  expect quoted_in(shown) == "You are like a hen."
+  expect game.post.aunt.has_banned(:hen)
+}
+
+test "a word that I've swapped out isn't struck for the one that took its place" {
+  var game = Game()
+  _ = game.play("You are like a boiled turnip, or a parsnip.")
+  _ = game.swap(["parsnip", "rose"])
+  expect quoted_after(edit game, ["Rose. ".repeat(6) + "My turnip!"])
+    == "You are like a boiled turnip, or a parsnip."
+  expect game.post.aunt.has_banned(:parsnip)
+}
+
+test "a word that I've swapped in since is struck once it's banned, and so is Evelyn's own" {
+  var game = Game()
+  _ = game.play("You are like a turnip among roses.")
+  _ = game.swap(["hen", "rose"])
+  _ = game.swap(["cloud", "have"])
+  expect shown_for(edit game, "Rose. Have. ".repeat(6) + "My turnip!")
+    .contains(`P.S. I ████ it by heart: "You are like a turnip among █████."`)
+}
