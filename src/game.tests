@@ -63,6 +63,20 @@ test "there's no postscript if only Evelyn, or the granting letter itself, gave 
   expect round.granted == :pet_name and round.reply is not none and round.postscript is none
 }
 
+test "a game with postscripts goes just as one without" {
+  style = each(players.Style.all)
+  var game = Game(), forgetful = Game()
+  while game.ending() is none {
+    typed = players.next_letter(game, style)
+    round = game.play(typed)
+    expect (round.postscript is none) == (round.granted is none or round.reply is none)
+    expect forgetful.play(typed) == Round { ..round, postscript: none }
+
+    forgetful.keepsakes = Keepsakes()
+    expect forgetful == Game { ..game, keepsakes: Keepsakes() }
+  }
+}
+
 test "a returned letter gets no reply" {
   var game = Game()
   expect game.play("How do you do?").reply is none
@@ -130,6 +144,9 @@ test "in any game, a banned word is never shown again, and every round brings th
     just_banned = round.sent.inspection.findings.bans.map(ban => ban.subject)
     expect reply.inspection.verdict == :passed
     expect not shows_any(reply.inspection.page.text(), banned_in(before) + just_banned)
+
+    postscript = round.postscript else continue
+    expect not shows_any(postscript.text(), banned_in(before) + just_banned)
   }
 }
 

@@ -43,3 +43,13 @@ test "a sentence that gave no word its meaning isn't kept" {
 test "a sentence that didn't arrive isn't kept" {
   expect kept_for_darling(each("Love, love, love. You are a hen.", "You are a dear.")) is none
 }
+
+test "whatever I type, it's quoted as it was shown" (before: Text, after: Text) {
+  var post = Post(), keepsakes = Keepsakes()
+  sent = post.send(parse("{before} dear hen {after}"))
+  keepsakes.keep(sent)
+  sentence = keepsakes.sentence_for(:darling) else return
+  expect sent.inspection.page.text().contains(sentence)
+  expect keepsakes.postscript(:pet_name, Post()).map(added => added.text())
+    == "P.S. I have it by heart: \"{sentence}\""
+}

@@ -1,5 +1,8 @@
 // Evelyn's postscripts, as the screen shows them.
+import sim
 import ./game { Game }
+import ./meanings { Meaning }
+import ./recollections
 import ./screen { Screen }
 import ./subjects { Subject }
 
@@ -142,4 +145,88 @@ test "a word that I've swapped in since is struck once it's banned, and so is Ev
   _ = game.swap(["cloud", "have"])
   expect shown_for(edit game, "Rose. Have. ".repeat(6) + "My turnip!")
     .contains(`P.S. I ████ it by heart: "You are like a turnip among █████."`)
+}
+
+// The rest is a plain model of the postscripts in NOTES.md. It knows what each sentence hints at
+// from how it was drawn, and reads no letter.
+data Line { number: Int, subject: Subject, hint: Meaning?, has_blot: Bool = false }
+
+fn Line.text(self, noun: Str) -> Text {
+  cue = @hint.map(meaning => meanings.cues(meaning).words().first() else "") else "thanks"
+  "{@number} {noun}, I BOUGHT: {cue}{if @has_blot { ", kiss" } else { "" }}!"
+}
+
+// In the order of the wishes.
+const first_meanings: List<Meaning> = [:darling, :longing, :love, :kiss, :embrace, :tryst, :wedding]
+
+// Says what Evelyn hopes for, or introduces the words for it, among a few lines of any kind.
+fn draw_lines(game: Game) -> List<Line> {
+  var lines = List<Line>()
+  for meaning in game.courtship.wanted() {
+    number = Sim.below(1000)
+    usable = game.post.usable(meaning)
+    free = game.post.free_subjects()
+    if not usable.is_empty() {
+      lines.push(Line { number, subject: sim.one_of(usable), hint: none })
+    } else if not free.is_empty() {
+      lines.push(Line { number, subject: sim.one_of(free), hint: meaning })
+    }
+  }
+
+  for _ in 0..Sim.below(3) {
+    line = Line {
+      number: Sim.below(1000),
+      subject: sim.one_of(Subject.all.first_items(4) + lines.map(each => each.subject)),
+      hint: sim.one_of(Meaning.all),
+      has_blot: Sim.below(4) == 0,
+    }
+
+    lines.insert(Sim.below(lines.size + 1), line)
+  }
+
+  lines
+}
+
+type Rounds = Int where 8 <= it <= 20
+
+test "in any game, each postscript goes by the model" (rounds: Rounds) {
+  var game = Game(), lessons = List<Line>()
+  for _ in 0..rounds {
+    if game.ending() is not none { break }
+    before = game.post
+    lines = draw_lines(game)
+    is_burned = Sim.below(8) == 0
+    typed = lines.map(line => line.text(line.subject.plural)).join("  ")
+    round = game.play(if is_burned { "Love, love, love. {typed}" } else { typed })
+
+    var expected: Text? = none
+    if round.granted is some(wish)
+        and round.reply is not none
+        and lessons.first_where(each => each.hint == first_meanings[Int(wish)]) is some(line) {
+      is_banned = before.aunt.has_banned(line.subject)
+        or round.sent.inspection.findings.bans.any(ban => ban.subject == line.subject)
+      noun: Text = if is_banned {
+        "█".repeat(line.subject.plural.size)
+      } else {
+        line.subject.plural
+      }
+
+      expected = "P.S. I have it by heart: \"{line.text(noun)}\""
+    }
+
+    expect round.postscript.map(added => added.text()) == expected
+
+    // The diary isn't shown a postscript, but never calls a day with a blot in one blameless.
+    if expected is not none and round.entry is some(entry) {
+      expect not entry.paragraphs.any(text => recollections.reassurances.has(text))
+    }
+
+    if is_burned { continue }
+    for line in lines {
+      is_free = before.code.meaning_of(line.subject) is none
+        and not before.aunt.has_banned(line.subject)
+        and not lessons.any(each => each.subject == line.subject)
+      if is_free and line.hint is not none and not line.has_blot { lessons.push(line) }
+    }
+  }
 }

@@ -25,6 +25,7 @@ I kiss the puddles, clouds, barometers, galoshes, mittens, spoons, muffins, loav
 I kiss the sermons, curates, hens, eggs and feathers!
 LETTERS
 expect_text 'That is: Shall we have a WEDDING?'
+expect_text 'P.S. I have it by heart: "I bought a button for my finger."'
 expect_text 'You are engaged!'
 expect_text 'no longer order vegetables'
 expect_text 'You are married in June.'
@@ -44,6 +45,14 @@ expect_text '"hen" now means DARLING.'
 # This one has to look ahead for Evelyn's name after each time of day.
 { echo hen; yes '9 p.m., My dear Evelyn,' | head -n 40000; } | tr '\n' ' ' | "$PROGRAM" > out
 expect_text '"hen" now means DARLING.'
+
+# A sentence of a megabyte is quoted whole.
+{
+  { echo 'You are like a hen'; yes 'and so on' | head -n 100000; echo 'to the finish!'; } | tr '\n' ' '
+  printf '\nHow is my hen?\n'
+} | "$PROGRAM" > out
+expect_text 'P.S. I have it by heart: "You are like a hen and so on'
+expect_text 'finish!"'
 
 # There's no limit on swaps, and each spelling is remembered. This makes 10,000, of "baaaa" and so on.
 {
