@@ -87,11 +87,27 @@ pub fn Code.introduction(self, sentence: Sentence) -> StandIn? {
 pub fn Code.learn(edit self, letter: Letter) -> List<Lesson> {
   claim has_learned(old self, self, letter.sentences)
   claim are_new(result, old self, self)
+  claim (old self).finds_lessons(result, letter.sentences)
 
   // The whole letter is read by the code that it arrived to.
   before = self
   var learned = List<Lesson>()
   for at, sentence in letter.sentences {
+    invariant has_learned(before, self, letter.sentences[..at])
+    invariant every new in learned {
+      new.at < at and before.gives(letter.sentences, new.at, new.subject, new.meaning)
+    }
+
+    invariant every done in 0..at {
+      every subject: Subject {
+        every meaning: Meaning {
+          if before.gives(letter.sentences, done, subject, meaning) {
+            any new in learned { new.at == done and new.meaning == meaning }
+          }
+        }
+      }
+    }
+
     stand_in = before.introduction(sentence) else continue
     if @meaning_of(stand_in.subject) is not none { continue }
     @meanings[Int(stand_in.subject)] = stand_in.meaning

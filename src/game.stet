@@ -44,6 +44,8 @@ pub fn Game.new() -> Game {
       and result.post.lexicon.plural(subject) == subject.plural
   }
 
+  claim every meaning: Meaning { result.keepsakes.sentence_for(meaning) is none }
+
   Game {
     post: Post(),
     courtship: Courtship(),
@@ -200,6 +202,27 @@ pub fn Game.play(edit self, typed: Str) -> Round {
 
   claim @courtship.granted == old @courtship.granted + if result.granted is none { 0 } else { 1 }
 
+  // Evelyn keeps my earliest sentence for each meaning, if it arrives, and nothing else.
+  claim keepsakes.has_kept(old @keepsakes, @keepsakes, result.sent.inspection, old @post.code)
+
+  // A postscript quotes what she had kept before this letter, and loses the same words as its
+  // reply.
+  claim (result.postscript is not none)
+    == (result.reply is not none
+      and result.granted is some(wish)
+      and (old @keepsakes).sentence_for(wish.meanings()[0]) is not none)
+  claim if result.postscript is some(postscript) and result.granted is some(wish) {
+    any Sweetheart.reply(_, _, _, between) returned _ {
+      (old @keepsakes).is_quoted_in(postscript, wish, between)
+    }
+  }
+
+  claim every subject: Subject {
+    if result.postscript is some(postscript) and is_banned_after(result.sent, old @post, subject) {
+      not postscript.shows(subject, @post.lexicon)
+    }
+  }
+
   // A shortage of words is never made up, so the warning is final.
   claim @shortfall() >= (old self).shortfall()
 
@@ -230,4 +253,18 @@ pub fn Game.play(edit self, typed: Str) -> Round {
   entry = @diary.write(inspections, @post.aunt, @post.lexicon)
   proof shortfall_never_falls(old self, self)
   Round { sent, granted, reply, postscript, entry }
+}
+
+// What Evelyn has by heart makes no difference to a round, or to the game that it leaves, but for
+// the postscript.
+pub fn is_only_a_keepsake(game: Game, other: Keepsakes, typed: Str) -> ProofOnly<Bool> {
+  claim result
+
+  var first = game, second = Game { ..game, keepsakes: other }
+  one = first.play(typed)
+  two = second.play(typed)
+  proof_only(
+    identical(one, Round { ..two, postscript: one.postscript })
+      and identical(first, Game { ..second, keepsakes: first.keepsakes })
+  )
 }

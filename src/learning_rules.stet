@@ -85,3 +85,36 @@ pub spec fn are_new(learned: [Lesson], before: Code, after: Code) -> Bool {
         or any new in learned { new.subject == subject }
     }
 }
+
+// Whether this sentence of a page is the one that gives the subject this meaning.
+pub spec fn Code.gives(
+  self,
+  page: [Sentence],
+  at: Int,
+  subject: Subject,
+  meaning: Meaning,
+) -> Bool {
+  opaque
+  0 <= at < page.size
+    and @introduces(page[at], subject, meaning)
+    and @passes_over(page[..at], subject)
+}
+
+// Whether these are just the page's sentences that give a word a meaning, in order.
+pub spec fn Code.finds_lessons(self, learned: [Lesson], page: [Sentence]) -> Bool {
+  (every new in learned {
+    new.at < page.size and @gives(page, new.at, new.subject, new.meaning)
+  })
+    and (every later in 0..learned.size {
+      every earlier in 0..later { learned[earlier].at < learned[later].at }
+    })
+    and every at in 0..page.size {
+      every subject: Subject {
+        every meaning: Meaning {
+          if @gives(page, at, subject, meaning) {
+            any new in learned { new.at == at and new.meaning == meaning }
+          }
+        }
+      }
+    }
+}

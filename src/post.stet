@@ -21,6 +21,13 @@ pub data Delivery {
   learned: List<Lesson> = [],
 }
 
+// Whether `learned` has just the sentences that got through to `code`, and gave a word a meaning.
+pub spec fn Delivery.lists_lessons(self, code: Code) -> Bool {
+  opaque
+  if @inspection.verdict != :passed { return @learned.is_empty() }
+  code.finds_lessons(@learned, @inspection.page.sentences)
+}
+
 pub fn Post.new() -> Post { Post { lexicon: Lexicon(), aunt: Chaperone(), code: Code() } }
 
 pub fn Post.send(edit self, letter: Letter) -> Delivery {
@@ -59,6 +66,7 @@ pub fn Post.send(edit self, letter: Letter) -> Delivery {
 
   // The player is told of every new stand-in, and of no other.
   claim code.are_new(result.learned, old @code, @code)
+  claim result.lists_lessons(old @code)
 
   // No banned word gains a meaning, or says anything. Nor does one that's only now introduced.
   claim every subject: Subject {
