@@ -17,6 +17,7 @@ Evelyn takes the second as "How is my DARLING? I send you an enormous EMBRACE."
 - **Introduce** a stand-in by comparing it to Evelyn or to an older stand-in, or by putting it in a sentence with a hint such as *lips*, *heart* or *midnight*. It speaks from the next letter on.
 - **She suspects** words that are repeated, or that share a sentence with a warm word, a comparison, a blot or a subject from another topic. Her doubts spread to related words. Evelyn's letters count too.
 - **A banned word** is struck from every later letter, in the singular and the plural. A disguised spelling, such as "h e n" or "hén", is another word. It isn't struck, and says nothing to Evelyn.
+- **Grant a wish,** and Evelyn quotes you: `P.S. I have it by heart: "You are like a turnip."` That's your earliest sentence, in an earlier letter, that gave a word the wish's first meaning. It's only a keepsake, so it earns no suspicion, introduces nothing and has no "That is:" text. Any word in it that has been banned since is struck, at no cost.
 - **Bring your own words** with `/swap OLD NEW`, as described below.
 - `/help` gives advice, `/code` lists your stand-ins, `/diary` shows the diary so far, and `/quit` or the end of input stops. Nothing is saved.
 
@@ -43,7 +44,7 @@ The game has no dictionary, so it guesses.
 Evelyn avoids a stock line that happens to have one of your words in it. With a word as common as "have" there may be no other line, and then it counts as a mention.
 
 ## What's proved
-These hold for every letter, yours or Evelyn's, and for your own words as for the original subjects.
+These hold for every letter, yours or Evelyn's, and for your own words as for the original subjects. A postscript isn't counted as part of its letter here, and has its own list.
 
 **Striking**
 - A letter is split into whole words, and nothing legible is lost. A word is a subject just if, in lower case, it's that subject's singular, its plural, or its singular with an *s*, as the table now has it.
@@ -69,6 +70,12 @@ These hold for every letter, yours or Evelyn's, and for your own words as for th
 - Too few words are left just when the meanings that are still needed, and have no permitted stand-in, outnumber the permitted subjects with no meaning. Once that's so, it's so after every later round, and the game doesn't end in an engagement.
 - Working out a round never loops forever.
 
+**Postscripts**
+- For each meaning, Evelyn keeps your earliest sentence that arrived and gave a word that meaning. She keeps nothing else, and never replaces one.
+- A reply has a postscript just if your letter granted a wish, and she already had a sentence for that wish's first meaning. It quotes that sentence.
+- It loses the banned words, even one that your letter has just had banned, and no innocent word.
+- Whatever she has kept, all the rest of a round is the same, and so is the rest of the game that it leaves. So a postscript changes no suspicion, ban, meaning, wish or diary entry, then or later.
+
 **Swaps**
 - A swap changes only how one subject is spelled: the one that OLD names now has NEW as its singular. A refused swap changes nothing, and a round changes no spelling.
 - No spelling ever belongs to two places in the table in one game.
@@ -84,6 +91,7 @@ They cover the calls that return, so they don't rule out a crash. A few indexes 
 - That every form of the eight improper verbs is improper, and that "a.m." and "p.m." make no comparison.
 - How much suspicion a letter earns, and how it spreads, which are compared with a plain model.
 - Reading a `/swap` line, the plural that a new word gets, and which words the rules already read. Also that a swap is accepted whenever it should be, and which refusal is given, which are compared with a plain model.
+- A postscript's wording, and that the kept sentence is copied into it with your words, capitals, punctuation and numbers.
 - What Evelyn and the diary say, even of your own words, and that a reply is never returned or burned.
-- That the screen shows each letter, its "That is:" text and its reports as they were worked out. Also that the prompt gives its warning just when too few words are left, and whether a meaning "needs a word" or has none left.
+- That the screen shows each letter, its postscript, its "That is:" text and its reports as they were worked out. Also that the prompt gives its warning just when too few words are left, and whether a meaning "needs a word" or has none left.
 - That careful writing can win, and that every exchange brings the end nearer, even if all your subjects are struck.
