@@ -53,11 +53,12 @@ These hold for every letter, yours or Evelyn's, and for your own words as for th
 
 **The chaperone**
 - She treats a letter the same, and ends up thinking the same, whatever its words privately mean.
-- She returns a letter just if it has no subject, which changes neither her mind nor your code. Otherwise she burns it just if it has three or more improper words.
+- She returns a letter just if it has no subject, not even a banned one. That changes neither her suspicion nor your stand-ins. She burns any other letter just if it has three or more improper words.
 - Her suspicion never falls, and it rises for each subject that's left on the page. No ban is lifted, and the bans that a letter reports are just the new ones.
 
 **Stand-ins**
-- A sentence with no blot introduces its first subject that has no meaning, if it has a meaning to give. That's its last hint, where an endearment counts only if there's no other. With no hint, a comparison gives the meaning of the sentence's first stand-in, or else DARLING if it speaks of *you*.
+- A sentence with no blot can introduce one word: its first subject that had no meaning before this letter. So "You are like a turnip. My turnip, I put the spoon to my lips." introduces turnip, but not spoon.
+- The meaning comes from the sentence's last hint, and an endearment counts only if there's no other hint. With no hint, a comparison gives the meaning of the sentence's first stand-in from an earlier letter, or else DARLING if it speaks of *you*. Any other sentence introduces nothing.
 - A word gains a meaning from its first introduction in a letter that she passes, always, and in no other way. That's reported, and the meaning never changes. A banned word gains none, and says nothing.
 - A stand-in says nothing before or in the letter that introduces it. After that it's understood whenever it gets through.
 - There's a "That is:" text just when a letter says something. It has the sentences with stand-ins, in order, and no others. Each stand-in is replaced by its meaning, in the singular or the plural, and an *a* or *an* directly before it is made to fit. No other word changes, so blots stay blots.
@@ -73,8 +74,8 @@ These hold for every letter, yours or Evelyn's, and for your own words as for th
 **Postscripts**
 - For each meaning, Evelyn keeps your earliest sentence that arrived and gave a word that meaning. She keeps nothing else, and never replaces one.
 - A reply has a postscript just if your letter granted a wish, and she already had a sentence for that wish's first meaning. It quotes that sentence.
-- It loses the banned words, even one that your letter has just had banned, and no innocent word.
-- Whatever she has kept, all the rest of a round is the same, and so is the rest of the game that it leaves. So a postscript changes no suspicion, ban, meaning, wish or diary entry, then or later.
+- Banned words are struck from a postscript, even one that your letter has just had banned. No innocent word is.
+- A postscript changes no suspicion, ban, meaning, wish or diary entry, then or later.
 
 **Swaps**
 - A swap changes only how one subject is spelled: the one that OLD names now has NEW as its singular. A refused swap changes nothing, and a round changes no spelling.
@@ -85,11 +86,12 @@ These hold for every letter, yours or Evelyn's, and for your own words as for th
 ## Where the proofs stop
 They cover the calls that return, so they don't rule out a crash. A few indexes and sums are checked at run time. These are only tested:
 - Making what you type legible: dropping invisible characters, underlining and other loose marks, turning fancy letters into plain ones, and a typed █ into #. Also which characters count as letters.
-- Where a sentence ends: after a greeting, or between a time and a capital, but not at a title, in a number or a time, or where you address Evelyn in the middle. Also which sentence gets the punctuation and numbers between two, in the "That is:" text, and which punctuation may come between an *a* and its stand-in there.
+- Where a sentence ends: after a greeting, or between a time and a capital, but not after *Mr, Mrs, Dr, St* or *Rev*, in a number or a time, or where you address Evelyn in the middle. Any other short title, such as "Col.", does end one.
+- Which of two sentences gets the punctuation and numbers between them, in a "That is:" text or a postscript. Also which punctuation may come between an *a* and its stand-in, for the *a* to be made to fit.
 - Which words are improper, hints, warm, housekeeping or ways to say *you*, which sentences are comparisons, and which meanings each wish needs.
 - That each hinting verb means and costs the same in every form, and that the title "Miss" isn't one.
 - That every form of the eight improper verbs is improper, and that "a.m." and "p.m." make no comparison.
-- How much suspicion a letter earns, and how it spreads, which are compared with a plain model.
+- How much suspicion a letter earns, how it spreads, and how much it takes to get a word marked or banned.
 - Reading a `/swap` line, the plural that a new word gets, and which words the rules already read. Also that a swap is accepted whenever it should be, and which refusal is given, which are compared with a plain model.
 - A postscript's wording, and that the kept sentence is copied into it with your words, capitals, punctuation and numbers.
 - What Evelyn and the diary say, even of your own words, and that a reply is never returned or burned.
