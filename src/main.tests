@@ -96,6 +96,16 @@ fn answer(edit game: Game, typed: Str) -> Text {
   screen.lines.join(" ").words().list().join(" ")
 }
 
+test "greeting Evelyn by a pet name spoils no other word" {
+  var game = Game()
+  _ = game.play("You are like a turnip.")
+  shown = answer(edit game, "Dear turnip, the hens are well.")
+  expect game.post.code.meaning_of(:hen) is none
+  expect shown.contains("That is: Dear DARLING, {narration.granted(:pet_name)}")
+  expect shown.cut_text("Evelyn's reply").1 is some(reply) and reply.contains(`bans "turnip".`)
+  expect shown.contains("goose hen egg")
+}
+
 test "the opening and the help tell of /swap" with scenarios {
   with_game(() => {
     expect transcript([]).count("/swap OLD NEW") == 1

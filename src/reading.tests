@@ -83,6 +83,13 @@ test "a blot in a greeting doesn't spoil what follows" {
   expect taught(typed) == [(:turnip, :darling)]
 }
 
+test "a subject makes a greeting only after an endearment, and the words of a greeting" {
+  expect taught("My dearest turnip: I miss the cloud.") == [(:turnip, :darling), (:cloud, :longing)]
+  expect taught("My umbrella, which I held all evening, is wet.") == [(:umbrella, :embrace)]
+  expect taught("The dear umbrella, which I held all evening, is wet.") == [(:umbrella, :embrace)]
+  expect taught("My dear umbrella, which I held all evening, is wet") == [(:umbrella, :darling)]
+}
+
 const pauses: List<Text> = [", ", ",", ": ", " - ", "-", "--", " – ", "—", " ― ", ",\" "]
 const openers: List<Text> = ["to", "oh", "hello", "my", "own", "very", "most", "and"]
 
