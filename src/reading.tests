@@ -1,5 +1,7 @@
 // How Evelyn and Aunt Honoria read ordinary English, from the typed line to the diary.
 import sim
+import ./chaperone { Findings }
+import ./code { Lesson }
 import ./game { Game, Round }
 import ./meanings { Meaning }
 import ./subjects { Subject }
@@ -126,6 +128,63 @@ test "one other word, anywhere before the name, makes it no greeting" (count: Wo
   words.insert(Sim.below(words.size + 1), sim.one_of<Text>(["you", "good", "I", "but"]))
   typed = "{words.join(" ")} Evelyn{sim.one_of(pauses)}a hen."
   expect first_round(typed).sent.inspection.page.sentences.size == 1
+}
+
+// A game in which the subject may be a word of mine, may have any meaning, and may be banned.
+fn draw_game(subject: Subject) -> Game {
+  var game = Game()
+  if Sim.below(2) == 0 { _ = game.swap([subject.name, "mouse", "mice"]) }
+
+  word = copy game.post.lexicon.singular(subject)
+  if Sim.below(2) == 0 {
+    _ = game.play("{word} {meanings.cues(sim.one_of(Meaning.all))}")
+  }
+
+  if Sim.below(3) == 0 { _ = game.play("{word}. ".repeat(6)) }
+  game
+}
+
+// All that Evelyn and Aunt Honoria make of a letter.
+fn readings(take game: Game, typed: Str) -> (List<Lesson>, Findings) {
+  sent = game.play(typed).sent
+  (sent.learned, sent.inspection.findings)
+}
+
+test "any greeting by a pet name is read as if it had a stop" (count: WordCount, pet: Subject) {
+  game = draw_game(pet)
+  lexicon = game.post.lexicon
+  endearment = sim.one_of(meanings.cues(:darling).words().map(word => "{word}"))
+  name = sim.one_of<Text>([lexicon.singular(pet), lexicon.plural(pet)])
+  greeting = sim.one_of<Text>(["", "It is Monday. ", "Evelyn, "])
+    + draw_greeting_words(count).join(" ")
+    + draw_capitals(" {endearment}{sim.one_of<Text>([" ", "  ", "\u{a0}"])}{name}")
+  rest = sim.one_of<Text>(["the hens are well.", "I held a hen.", "you are like a spoon."])
+  expect readings(game, "{greeting}{sim.one_of(pauses)}{rest}")
+    == readings(game, "{greeting}! {rest}")
+}
+
+test "no other subject before a pause cuts a sentence" {
+  pause = each(pauses)
+  for opening in [
+    "Turnip",
+    "My turnip",
+    "My darling turnip",
+    "Dear, turnip",
+    "Dear-turnip",
+    "Dear \"turnip",
+    "Dear 2 turnips",
+    "Dear own turnip",
+    "Dear little turnip",
+    "Dear rose",
+    "The dear turnip",
+    "You, my dear turnip",
+    "Dear hen and dear turnip",
+    "Dear turnip's",
+    "Dear Miss Turnip",
+  ] {
+    page = first_round("{opening}{pause}a hen.").sent.inspection.page
+    expect (opening, page.sentences.size) == (opening, 1)
+  }
 }
 
 expect taught("Dear Evelyn's hen is well.") == [(:hen, :darling)]
