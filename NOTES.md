@@ -21,6 +21,7 @@
 15. Every rule here holds for my own words, as it does for the original subjects.
 16. A postscript changes no suspicion, ban, meaning or wish, then or later.
 17. Evelyn quotes only a sentence of mine that arrived.
+18. Where a sentence ends, and what Aunt Honoria makes of it, never depends on a private meaning.
 
 ## Other rules that a player would notice
 - The respectable subjects are the words now in the 24 places of the table that the player is shown. Only those can be stand-ins, or come under suspicion.
@@ -34,6 +35,7 @@
 - A disguised spelling is another word, which isn't struck and says nothing to Evelyn. That goes for "h e n", "hén", and a word typed straight after an arrow key, whose code leaves "[Dhen".
 - Only the chaperone makes blots. A typed █ is printed as #, and is only punctuation.
 - A comma, colon or dash after "Evelyn" ends a greeting. It's a greeting if every earlier word of its sentence is an endearment (a hint of DARLING), an improper word, or one of *to, oh, hello, my, own, very, most, and*. A hyphen counts as a dash.
+- Any subject, even a banned one, can take the place of "Evelyn" in a greeting, if an endearment comes directly before it, with only spaces between. "Darling" is improper and no endearment, so "My darling turnip," isn't a greeting.
 - No other word fits a greeting. "Dear Miss Evelyn," and "Good morning, dear Evelyn," aren't greetings, so their "dear" makes a subject in the words that follow mean DARLING.
 - Whatever fits that rule is a greeting, and not an address in the middle of a sentence, even with a comma before "Evelyn". So "My kisses, Evelyn, are like muffins on your lips" is two sentences, and the second introduces muffin.
 - Every hint of DARLING is an endearment, even *eyes, smile* and *face*. So "My eyes, Evelyn, are like puddles" begins with a greeting, and introduces nothing.

@@ -25,6 +25,7 @@ The prompt says "Too few words are left for an engagement" when the meanings tha
 
 Hints and comparisons are found by fixed words and simple grammar, so other phrasings can be missed or misread. The screen tells you what Evelyn understood.
 - A greeting is a sentence of its own, and whatever looks like one is one, even "My kisses, Evelyn,". So "My kisses, Evelyn, are like muffins on your lips" is misread as two sentences, and introduces muffin in spite of its blot.
+- You can greet Evelyn by any subject, directly after an endearment, as in "Dear turnip,". Whatever looks like that is a greeting too, so "My dear umbrella, which I held all evening, is wet" makes umbrella mean DARLING, and not EMBRACE.
 - After "a.m." or "p.m.", a capital is what begins a new sentence. So "Meet me at 9 p.m. Monday with the umbrella" is read as two, and "We met at 9 p.m. the umbrella is wet" as one. You can still address Evelyn there, if you set the name off: "at 9 p.m., Evelyn, with the umbrella".
 
 ## Words of your own

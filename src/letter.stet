@@ -162,10 +162,20 @@ fn fits_greeting(key: Str) -> Bool {
   improper_words.has(key) or meanings.is_endearment(key) or greeting_words.has(key)
 }
 
-// Finds "My dear Evelyn", but not "My heart, Evelyn". Searching backward stops at the last
-// "Evelyn", so a long sentence isn't read again for each one.
+// Finds the turnip of "dear turnip". Any subject will do, so that no private meaning can decide
+// where a sentence ends.
+fn is_pet_name(earlier: [Word], last: Word) -> Bool {
+  last.kind is :subject(_)
+    and last.gap.is_blank()
+    and earlier.last() is some(word)
+    and meanings.is_endearment(word.key)
+}
+
+// Finds "My dear Evelyn" and "My dear turnip", but not "My heart, Evelyn". Searching backward stops
+// at the last name or subject, so a long sentence isn't read again for each one.
 fn is_greeting(earlier: [Word], last: Word) -> Bool {
-  last.key == sweetheart_key and earlier.last_where(word => not fits_greeting(word.key)) is none
+  (last.key == sweetheart_key or is_pet_name(earlier, last))
+    and earlier.last_where(word => not fits_greeting(word.key)) is none
 }
 
 // The "st" of "21st" is a word too, but it isn't a saint.

@@ -39,8 +39,10 @@ for phrase in 'My heart is like a turnip.' 'a hen is a dear egg as'; do
 done
 
 # This sentence begins like a greeting, and then addresses Evelyn over and over.
-{ yes dear | head -n 100000; echo hen; yes Evelyn, | head -n 100000; } | tr '\n' ' ' | "$PROGRAM" > out
-expect_text '"hen" now means DARLING.'
+for name in 'Evelyn,' 'dear hen,'; do
+  { yes dear | head -n 100000; echo hen; yes "$name" | head -n 100000; } | tr '\n' ' ' | "$PROGRAM" > out
+  expect_text '"hen" now means DARLING.'
+done
 
 # This one has to look ahead for Evelyn's name after each time of day.
 { echo hen; yes '9 p.m., My dear Evelyn,' | head -n 40000; } | tr '\n' ' ' | "$PROGRAM" > out
