@@ -106,6 +106,14 @@ test "greeting Evelyn by a pet name spoils no other word" {
   expect shown.contains("goose hen egg")
 }
 
+test "a letter can go on to a second introduction, though its first doesn't speak yet" {
+  var game = Game()
+  shown = answer(edit game, "You are like a turnip. My turnip, I put the spoon to my lips.")
+  expect game.post.code.meaning_of(:spoon) == :kiss and game.courtship.granted == 0
+  expect shown.contains(`to my lips. * Between you two, "turnip" now means DARLING.`)
+  expect shown.contains(`"spoon" now means KISS.`)
+}
+
 test "the opening and the help tell of /swap" with scenarios {
   with_game(() => {
     expect transcript([]).count("/swap OLD NEW") == 1

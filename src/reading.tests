@@ -344,6 +344,14 @@ test "a time is no more of a comparison than \"o'clock\" is" {
   }
 }
 
+test "a sentence builds on what the letter's earlier ones introduced, and on nothing else" {
+  expect taught("I miss the cloud. Your cloud is like a puddle.")
+    == [(:cloud, :longing), (:puddle, :longing)]
+  expect taught("I miss the cloud. I held the cloud.") == [(:cloud, :longing)]
+  expect taught("I kissed the dear turnip. My turnip, I put the spoon to my lips.")
+    == [(:turnip, :kiss)]
+}
+
 test "following the screen's advice introduces a stand-in" {
   expect taught("I am missing the kettle.") == [(:kettle, :longing)]
   expect taught("I am sighing for a muffin.") == [(:muffin, :longing)]
