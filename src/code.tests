@@ -1,3 +1,4 @@
+import sim
 import ./lexicon { Lexicon }
 import ./noun { Noun }
 import ./originals { parse }
@@ -47,15 +48,32 @@ test "a sentence introduces one stand-in, and a letter may have several" {
     == [(:hen, :love), (:goose, :longing)]
 }
 
-test "a comparison passes on the meaning of a stand-in from an earlier letter" {
+test "a comparison passes on the meaning of a stand-in from an earlier letter or sentence" {
   expect taught(["My heart is a turnip.", "A parsnip is like a turnip."]) == [(:parsnip, :love)]
   expect taught(["My heart is a turnip.", "A parsnip and a turnip."]).is_empty()
-  expect taught(["My heart is a turnip. A parsnip is like a turnip."]) == [(:turnip, :love)]
+  expect taught(["My heart is a turnip. A parsnip is like a turnip."])
+    == [(:turnip, :love), (:parsnip, :love)]
 }
 
 test "a stand-in keeps its first meaning" {
   expect taught(["My heart is a turnip.", "I put a turnip to my lips."]).is_empty()
   expect taught(["My heart is a turnip. I put a turnip to my lips."]) == [(:turnip, :love)]
+}
+
+// There are only a few subjects, so that sentences often share one.
+fn draw_sentence() -> Text {
+  nouns: List<Text> = ["turnip", "hens", "spoon", "cloud", "you"]
+  links: List<Text> = ["and", "is like", "held", "missed", "and dear"]
+  "{sim.one_of(nouns)} {sim.one_of(links)} {sim.one_of(nouns)}."
+}
+
+type SentenceCount = Int where 2 <= it <= 8
+
+test "sentences teach the same in one letter as in a letter each" (count: SentenceCount) {
+  sentences = List.filled_by(count, _ => draw_sentence())
+  var code = Code(), learned = List<Lesson>()
+  for typed in sentences { learned.append(code.learn(parse(typed))) }
+  expect taught([sentences.join(" ")]) == learned.map(new => (new.subject, new.meaning))
 }
 
 fn glossed(introduction: Str, typed: Str) -> Text {

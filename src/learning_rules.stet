@@ -47,26 +47,41 @@ spec fn Code.introduces(self, sentence: Sentence, subject: Subject, meaning: Mea
     and if has_hint(sentence) { hints_at(sentence, meaning) } else { @likens_to(sentence, meaning) }
 }
 
-// Whether `after` is what a reader who knew `before` knows from reading `page`. Each new meaning
-// is from its word's first introduction, and no word that's introduced is left without one.
-pub spec fn has_learned(before: Code, after: Code, page: [Sentence]) -> Bool {
-  keeps_meanings(before, after) and every subject: Subject {
-    if before.meaning_of(subject) is none {
-      if after.meaning_of(subject) is some(meaning) {
-        any at, sentence in page {
-          before.introduces(sentence, subject, meaning) and before.passes_over(page[..at], subject)
-        }
-      } else {
-        before.passes_over(page, subject)
-      }
+// The code with the stand-in that the sentence introduces, if there is one.
+spec fn Code.after_sentence(self, sentence: Sentence) -> Code {
+  opaque
+
+  claim every subject: Subject {
+    every meaning: Meaning {
+      (result.meaning_of(subject) == meaning)
+        == (@meaning_of(subject) == meaning or @introduces(sentence, subject, meaning))
     }
   }
+
+  subject = Subject.all.first_where(each => {
+    any meaning: Meaning { @introduces(sentence, each, meaning) }
+  }) else return self
+
+  var known = self
+  known.meanings[Int(subject)] =
+    Meaning.all.first_where(each => @introduces(sentence, subject, each))
+  known
 }
 
-spec fn Code.passes_over(self, page: [Sentence], subject: Subject) -> Bool {
-  every sentence in page {
-    every meaning: Meaning { not @introduces(sentence, subject, meaning) }
+// Each sentence is read by the code that the ones before it have left.
+spec fn Code.after_page(self, page: [Sentence]) -> Code {
+  claim every subject: Subject {
+    result.meaning_of(subject) == @meaning_of(subject)
+      or (@meaning_of(subject) is none and any sentence in page { sentence.mentions(subject) })
   }
+
+  last = page.last() else return self
+  @after_page(page[..page.size - 1]).after_sentence(last)
+}
+
+// Whether `after` is what a reader who knew `before` knows from reading `page`.
+pub spec fn has_learned(before: Code, after: Code, page: [Sentence]) -> Bool {
+  keeps_meanings(before, after) and after == before.after_page(page)
 }
 
 pub spec fn keeps_meanings(before: Code, after: Code) -> Bool {
@@ -95,9 +110,7 @@ pub spec fn Code.gives(
   meaning: Meaning,
 ) -> Bool {
   opaque
-  0 <= at < page.size
-    and @introduces(page[at], subject, meaning)
-    and @passes_over(page[..at], subject)
+  0 <= at < page.size and @after_page(page[..at]).introduces(page[at], subject, meaning)
 }
 
 // Whether these are just the page's sentences that give a word a meaning, in order.
