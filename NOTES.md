@@ -22,6 +22,7 @@
 16. A postscript changes no suspicion, ban, meaning or wish, then or later.
 17. Evelyn quotes only a sentence of mine that arrived.
 18. Where a sentence ends, and what Aunt Honoria makes of it, never depends on a private meaning.
+19. A word keeps its first meaning, and speaks only from the next letter on.
 
 ## Other rules that a player would notice
 - The respectable subjects are the words now in the 24 places of the table that the player is shown. Only those can be stand-ins, or come under suspicion.
@@ -46,6 +47,7 @@
 - The letters of "a.m." and "p.m." never help to make a comparison. They count as two words that mean nothing, like those of "o'clock".
 - "Miss", written just so, is a title if a word with a capital follows it, with only spaces between. It's then neither a hint nor a warm word, even if the name is struck.
 - A sentence introduces at most one stand-in: its first subject that has no meaning yet. Its last hint gives the meaning, and an endearment counts only if there's no other hint.
+- In a letter that's passed, mine or Evelyn's, each sentence introduces what it would if the meanings from that letter's earlier sentences were already known. That goes for which subject is new, and for what a comparison passes on.
 - These verbs hint in their plain, -s, past and -ing forms: *miss, ache, yearn, pine, sigh* and *dream* at LONGING, *cherish* at LOVE, *peck* at KISS, *hug, clasp, squeeze, hold* and *wrap* at EMBRACE, *meet* at TRYST, and *vow* at WEDDING. All are warm but *peck, hold, wrap* and *meet*.
 - *Long, longs* or *longed* is a warm hint of LONGING if *for* follows it, with only spaces between. Otherwise it's an ordinary word, and "longing" is always improper.
 - Evelyn takes a denial as a blind, so "You are not like a turnip" introduces the turnip.

@@ -58,8 +58,8 @@ These hold for every letter, yours or Evelyn's, and for your own words as for th
 - Her suspicion never falls, and it rises for each subject that's left on the page. No ban is lifted, and the bans that a letter reports are just the new ones.
 
 **Stand-ins**
-- A sentence with no blot can introduce one word: its first subject that had no meaning before this letter. So "You are like a turnip. My turnip, I put the spoon to my lips." introduces turnip, but not spoon.
-- The meaning comes from the sentence's last hint, and an endearment counts only if there's no other hint. With no hint, a comparison gives the meaning of the sentence's first stand-in from an earlier letter, or else DARLING if it speaks of *you*. Any other sentence introduces nothing.
+- A sentence with no blot can introduce one word: its first subject that has no meaning from an earlier letter, or from an earlier sentence of this one. So "You are like a turnip. My turnip, I put the spoon to my lips." introduces both turnip and spoon.
+- The meaning comes from the sentence's last hint, and an endearment counts only if there's no other hint. With no hint, a comparison gives the meaning of the sentence's first stand-in from an earlier letter or sentence, or else DARLING if it speaks of *you*. Any other sentence introduces nothing.
 - A word gains a meaning from its first introduction in a letter that she passes, always, and in no other way. That's reported, and the meaning never changes. A banned word gains none, and says nothing.
 - A stand-in says nothing before or in the letter that introduces it. After that it's understood whenever it gets through.
 - There's a "That is:" text just when a letter says something. It has the sentences with stand-ins, in order, and no others. Each stand-in is replaced by its meaning, in the singular or the plural, and an *a* or *an* directly before it is made to fit. No other word changes, so blots stay blots.

@@ -83,14 +83,14 @@ pub fn Code.introduction(self, sentence: Sentence) -> StandIn? {
   StandIn { subject, meaning: try (hinted_meaning(sentence) else @compared_meaning(sentence)) }
 }
 
-// Returns the stand-ins that the letter introduces, in order.
+// Returns the stand-ins that the letter introduces, in order. Each sentence is read with the
+// meanings that the earlier ones have given.
 pub fn Code.learn(edit self, letter: Letter) -> List<Lesson> {
   claim has_learned(old self, self, letter.sentences)
   claim are_new(result, old self, self)
   claim (old self).finds_lessons(result, letter.sentences)
 
-  // The whole letter is read by the code that it arrived to.
-  before = self
+  spec before = self
   var learned = List<Lesson>()
   for at, sentence in letter.sentences {
     invariant has_learned(before, self, letter.sentences[..at])
@@ -108,8 +108,8 @@ pub fn Code.learn(edit self, letter: Letter) -> List<Lesson> {
       }
     }
 
-    stand_in = before.introduction(sentence) else continue
-    if @meaning_of(stand_in.subject) is not none { continue }
+    prove before.after_page(letter.sentences[..at + 1]) == @after_sentence(sentence)
+    stand_in = @introduction(sentence) else continue
     @meanings[Int(stand_in.subject)] = stand_in.meaning
     learned.push(Lesson { subject: stand_in.subject, meaning: stand_in.meaning, at })
   }
