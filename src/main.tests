@@ -216,6 +216,16 @@ test "a refusal says why, without the prompt" {
   expect_refusal(edit game, ["/swap parsnip kiss"], "It's too late to change that one.")
 }
 
+test "half of \"o'clock\" or of \"haven't\" is spoken for, but a longer word isn't" {
+  var game = Game()
+  expect_refusal(
+    edit game,
+    ["clock", "can", "don", "haven", "won", "watch clock"].map(new => "/swap hen {new}"),
+    "That word is spoken for.",
+  )
+  expect answer(edit game, "/swap hen candle").starts_with(`"candle" (candles) takes the place`)
+}
+
 test "an original comes back with its own plural" {
   var game = Game()
   _ = answer(edit game, "/swap goose duck")
