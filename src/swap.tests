@@ -68,6 +68,31 @@ test "so is a hint, a warm word or a housekeeping word" {
   }
 }
 
+// In these, an apostrophe cuts a word in two. In "hen's" or "she'll", it only follows a whole one.
+const contractions = """
+  ain't aren't can't couldn't daren't didn't doesn't don't hadn't hasn't haven't isn't mayn't
+  mightn't mustn't needn't oughtn't shan't shouldn't wasn't weren't won't wouldn't
+  o'clock ma'am o'er e'er ne'er e'en
+  """
+
+// These halves aren't English words, and the game has no dictionary to refuse them by.
+const non_words = """
+  ain aren couldn daren didn doesn hadn hasn isn mayn mightn mustn needn oughtn shan shouldn wasn
+  weren wouldn
+  """
+
+test "no English word that I can swap in makes a contraction count as a mention" {
+  for contraction in contractions.words() {
+    for half in contraction.split('\'') {
+      if non_words.words().has(half) { continue }
+      var game = Game()
+      _ = refusal_of(edit game, "hen {half}")
+      _ = refusal_of(edit game, "egg watch {half}")
+      expect (half, letter.parse(contraction, game.post.lexicon).subjects()) == (half, [])
+    }
+  }
+}
+
 test "it's too late for a subject that's marked, or banned" {
   var game = Game()
   _ = game.play(each("I boiled a parsnip.", "Parsnip. ".repeat(6)))
