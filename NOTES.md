@@ -75,7 +75,7 @@
   2. OLD isn't a subject: "That isn't on the list."
   3. OLD is marked, is banned or has a meaning: "It's too late to change that one."
   4. A spelling of NEW is improper: "Aunt Honoria will not hear of it."
-  5. A spelling of NEW belongs to another place, or has done in this game. Or it's a command's name, a hint, a form of a hinting verb, the *for* of "long for", a warm or housekeeping word, a way to say *you*, a title, or a word that helps to decide a comparison or a greeting: "That word is spoken for."
+  5. A spelling of NEW belongs to another place, or has done in this game. Or it's a command's name, a hint, a form of a hinting verb, the *for* of "long for", a warm or housekeeping word, a way to say *you*, a title, or a word that helps to decide a comparison or a greeting. Or it's *clock, can, don, haven* or *won*: "That word is spoken for."
 - Evelyn passes over a stock line whose fixed wording has any spelling of a word of mine that's in the table, banned or not, even if that means repeating another line. If every line for the purpose has one, they take turns as usual. The word then counts like any mention, so it can take the meaning that Evelyn was offering, and it's struck if it's banned.
 - For a word of mine, each place has a second incident and euphemism, which suit its topic and don't describe its original subject. No two words in a game share either.
 - A banned word of mine is struck wherever the diary's own wording happens to have it. The headings, the notices, the endings and the narration of a granted wish are never struck or reworded.

@@ -37,6 +37,8 @@ Hints and comparisons are found by fixed words and simple grammar, so other phra
 
 NEW is 3 to 10 letters from a to z, and PLURAL is 3 to 12. A word is refused if one of its spellings is improper, has ever belonged to another place in this game, or already means something to the game, as *gate*, *soup*, *like* and *diary* do.
 
+*Clock, can, don, haven* and *won* are spoken for too, as any spelling of a new word. An apostrophe parts words, so that "turnip's" mentions a turnip, and the game would find these five in "o'clock", "can't", "don't", "haven't" and "won't".
+
 The game has no dictionary, so it guesses.
 - **Plurals.** It adds *es* after *s, x, z, ch* or *sh*, turns *y* after a consonant into *ies*, and otherwise adds *s*. That gives "tomatos", "mouses", "leafs" and "stomaches", so type the plural for such words. You can mend one with `/swap tomato tomato tomatoes`, until it's marked or has a meaning. A plural that the game doesn't know is an ordinary word, and one like "sheep" is taken for the singular. The original 24 always keep their own.
 - **A or an.** A word takes *an* just if it begins with *a, e, i, o* or *u*, so Evelyn will write "an unicorn" and "a hour".

@@ -14,6 +14,9 @@ pub const min_letters = 3
 pub const max_singular_letters = 10
 pub const max_plural_letters = 12
 
+// An apostrophe parts words, so these would be found in "o'clock", "can't" and the like.
+const half_words = letter.word_set("clock can don haven won")
+
 // The first of these that applies is the one that's given.
 pub type Refusal = malformed | not_listed | too_late | improper | spoken_for
 
@@ -24,7 +27,7 @@ fn is_word(text: Str, max_letters: Int) -> Bool {
   min_letters <= text.size <= max_letters and text.bytes.all(byte => byte is 'a'..='z')
 }
 
-// Whether the word already means something to the game.
+// Whether the word already means something to the game, or would be taken for half of another.
 fn is_reserved(word: Str) -> Bool {
   command.is_name(word)
     or meanings.hinted_by(word) is not none
@@ -33,6 +36,7 @@ fn is_reserved(word: Str) -> Bool {
     or code.is_second_person(word)
     or letter.looks_for(word)
     or comparison.looks_for(word)
+    or half_words.has(word)
 }
 
 // Takes OLD, NEW and any PLURAL, in lower case.
