@@ -18,6 +18,17 @@ test "a number is glossed with its own sentence" {
   expect post.write("It rains. 3 eggs for you. 12 men came.").gloss == "3 KISSES for you."
 }
 
+fn glossed(typed: Str) -> Text? {
+  var post = Post()
+  _ = post.write("You are like a turnip.")
+  post.write(typed).gloss
+}
+
+test glossed {
+  "Dear Evelyn—3 turnips for you!"      => "3 DARLINGS for you!"
+  "My turnip is well...3 hens are not." => "My DARLING is well..."
+}
+
 test "the letter that gets a stand-in banned is the last that it speaks in" {
   var post = Post()
   _ = post.write("I hugged a loaf.")

@@ -85,6 +85,20 @@ test "it quotes a word of my own, and the number before it" {
   expect shown.contains(" rose?? ")
 }
 
+// Takes a letter that makes turnip mean DARLING, and checks that it's printed whole.
+fn quoted_from(typed: Str) -> Text? {
+  var game = Game()
+  expect shown_for(edit game, typed).contains("\n  {typed}\n")
+  quoted_after(edit game, ["How is my turnip?"])
+}
+
+test quoted_from {
+  `Dear Evelyn—3 turnips remind me of you!`       => `3 turnips remind me of you!`
+  `Dear Evelyn—"You are like a turnip," said he.` => `"You are like a turnip," said he.`
+  `He said "Good day."You are like a turnip.`     => `You are like a turnip.`
+  `You are like a turnip at 21. I am well.`       => `You are like a turnip at 21.`
+}
+
 test "it quotes my sentence, even if the wish is granted by a word that Evelyn offered" {
   var game = Game()
   letters: [Str] = ["You are a hen. " + "Hen! ".repeat(6), "Hen?", "My turnip!"]
