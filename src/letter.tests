@@ -1,3 +1,4 @@
+import ./chaperone { Chaperone }
 import ./originals
 
 fn sentence_sizes(typed: Str) -> List<Int> {
@@ -61,6 +62,82 @@ test "a sentence that ends at a time keeps both its periods, and no more" {
   second = each("Eggs.", "3 Eggs.", "2. Eggs.", "10 P.M.", "Or at 10 a.m.")
   letter = originals.parse("{first} {second}")
   expect List.filled_by(letter.sentences.size, at => letter.sentence_text(at)) == [first, second]
+}
+
+fn Letter.quotes(self) -> List<Text> { List.filled_by(@sentences.size, at => @quote(at)) }
+
+// A sentence has the same edges once Aunt Honoria has struck "hen" and "Kisses".
+fn expect_quotes(typed: Str, sentences: [Text]) {
+  letter = originals.parse(typed)
+  expect (typed, letter.quotes()) == (typed, sentences)
+
+  var aunt = Chaperone()
+  _ = aunt.inspect(originals.parse("Hen. ".repeat(6)))
+  struck = sentences.map(each => each.replace("hen", "███").replace("Kisses", "██████"))
+  expect (typed, aunt.strike(letter).quotes()) == (typed, struck)
+}
+
+const stopped: List<Text> = [
+  "It rains.",
+  "I have 2!",
+  "It is well...",
+  `He said "Good day."`,
+  "'Is it?'",
+  "“Good day!”",
+  "(I have 2.)",
+  "Come at 9 p.m.",
+  "See Rev. 3;",
+  "Dear Evelyn!",
+  "Dear hen 3:30?",
+]
+
+const greetings: List<Text> = [
+  "Dear Evelyn,", "Dear Evelyn—", "Dear Evelyn --", "Evelyn,—", "“Dear Evelyn,”", "Dear hen:",
+  "(My dear hen,)",
+]
+
+const openings: List<Text> = [
+  "",
+  "3 ",
+  "2.5 ",
+  "1,000 ",
+  "£3 ",
+  "#1 ",
+  "½ ",
+  "٣ ",
+  "(",
+  "[3] ",
+  "“",
+  "‘3 ",
+  "« ",
+  `("`,
+  "“...",
+]
+
+// Directly after a stop, these would be taken for part of the sentence that it ends.
+const doubtful_openings: List<Text> = [`"`, "'3 ", `"(`, `"'`, `"...`, ".5 ", `"£.5 `]
+
+test "a sentence has its own opening and its own end, however many spaces part it from another" {
+  first = each(stopped + greetings)
+  for space in ["", " ", "  "] {
+    is_clear = space != "" or greetings.has(first)
+    for opening in if is_clear { openings + doubtful_openings } else { openings } {
+      for second in ["{opening}Eggs.", "{opening}Kisses"] {
+        expect_quotes("{first}{space}{second}", [first, second])
+      }
+    }
+  }
+}
+
+test "what stands between spaces, and opens nothing, stays with the sentence before it" {
+  first = "It rains. {each(":(", ":-)", "(!)", "[...]", "»", "-", "🙂")}"
+  second = "{each(openings)}Eggs."
+  expect_quotes("{first} {second}", [first, second])
+}
+
+test "a greeting that's ended by the pause in a number doesn't cut the number" {
+  second = each("3,000 eggs.", "9:30 is late.", "3-legged geese.")
+  expect_quotes("Dear Evelyn {second}", ["Dear Evelyn", second])
 }
 
 test "a letter reads as it was written" (typed: Text) {
