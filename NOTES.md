@@ -23,6 +23,7 @@
 17. Evelyn quotes only a sentence of mine that arrived.
 18. Where a sentence ends, and what Aunt Honoria makes of it, never depends on a private meaning.
 19. A word keeps its first meaning, and speaks only from the next letter on.
+20. A postscript or a "That is:" text has the whole of each sentence that it gives, and no part of any other.
 
 ## Other rules that a player would notice
 - The respectable subjects are the words now in the 24 places of the table that the player is shown. Only those can be stand-ins, or come under suspicion.
@@ -53,7 +54,8 @@
 - Evelyn takes a denial as a blind, so "You are not like a turnip" introduces the turnip.
 - A mention costs 2 points of suspicion, and 1 more if the word was already in this letter or in the one before. In each sentence, a blot adds 3, a warm word 2, a comparison 2 and another topic's subject 1. A housekeeping word halves those four, rounding up.
 - A subject is marked `?` at 5 points and `??` at 10, and is banned at 15. Its relatives get 1 point at `??` and 2 at the ban, which can ban them in turn. Relatives are the rest of its topic, and a few associations such as umbrella and galosh.
-- In the "That is:" text, a number that begins a sentence goes with that sentence. An *a* or *an* is fitted to a meaning only across a space and any opening quotes, brackets, `*` or `_`.
+- In a "That is:" text or a postscript, a number, opening quote or opening bracket that begins a sentence goes with it, with or without a space. Any numeral makes a number, even "½", and it keeps a sign before it, as in "£3" or "#1". Other marks that have a space after them, such as ":(", go with the sentence before.
+- In the "That is:" text, an *a* or *an* is fitted to a meaning only across a space and any opening quotes, brackets, `*` or `_`.
 - Evelyn has seven wishes, in order. A letter grants at most one, and has to say all of it.
 - A subject is free if it's permitted and has no meaning. While none is, a meaning with no permitted stand-in shows "no word is left for it" in place of "needs a word" and its advice, at the prompt and in `/code`.
 - The prompt is the table of subjects and the current wish, which follow each letter and each swap that's made. Any other command or a blank line doesn't repeat it, or its warning that too few words are left.

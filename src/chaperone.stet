@@ -69,13 +69,16 @@ pub spec fn is_struck(page: Letter, letter: Letter, aunt: Chaperone) -> Bool {
 }
 
 spec fn is_sentence_struck(shown: Sentence, sentence: Sentence, aunt: Chaperone) -> Bool {
-  shown.words.size == sentence.words.size and every at, word in sentence.words {
-    if word.kind is :improper or (word.kind is :subject(subject) and aunt.has_banned(subject)) {
-      is_blot_for(shown.words[at], word)
-    } else {
-      shown.words[at] == word
+  shown.opening == sentence.opening
+    and shown.closing == sentence.closing
+    and shown.words.size == sentence.words.size
+    and every at, word in sentence.words {
+      if word.kind is :improper or (word.kind is :subject(subject) and aunt.has_banned(subject)) {
+        is_blot_for(shown.words[at], word)
+      } else {
+        shown.words[at] == word
+      }
     }
-  }
 }
 
 spec fn is_blot_for(blot: Word, word: Word) -> Bool {
@@ -130,6 +133,7 @@ fn Chaperone.strike_sentence(self, sentence: Sentence) -> Sentence {
   claim is_sentence_struck(result, sentence, self)
 
   Sentence {
+    ..sentence,
     words: sentence.words.map(word => if @objects_to(word) { word.blotted() } else { word }),
   }
 }

@@ -30,7 +30,10 @@ pub type Word {
 
 spec fn is_ink(text: Str) -> Bool { text == "█".repeat(text.size / "█".size) }
 
-pub data Sentence { words: List<Word> } where words.size > 0
+// `opening` and `closing` are its own parts of the gaps before and after it. They're kept because
+// they can't be worked out again once words are struck.
+pub data Sentence { opening: Text, words: List<Word>, closing: Text } where words.size > 0
+
 pub data Letter { sentences: List<Sentence>, ending: Text }
 
 // A word is a subject, and a plural, just by its spelling.
@@ -230,10 +233,28 @@ fn find_stop(last: Word, gap: Str, following: Str) -> Size? {
   none
 }
 
-// A greeting is a sentence by itself, so that it colors nothing after it.
-fn ends_sentence(earlier: [Word], last: Word, gap: Str, following: Str) -> Bool {
-  find_stop(last, gap, following) is not none
-    or (is_greeting(earlier, last) and gap.chars.any(is_pause))
+// This passes over the pauses in "3,000" and "3-legged".
+fn find_end_of_pause(gap: Str) -> Size? {
+  for (at, c) in unicode.char_indices(gap) {
+    end = at + c.utf8_size()
+    is_in_number = gap.get(at - 1) is some('0'..='9') and gap.get(end) is not some(' ')
+    if is_pause(c) and not is_in_number { return end }
+  }
+
+  none
+}
+
+// Finds where a sentence ends in the gap after `last`, if it does. A greeting is a sentence by
+// itself, so that it colors nothing after it.
+fn find_end(earlier: [Word], last: Word, gap: Str, following: Str) -> Size? {
+  stop = find_stop(last, gap, following)
+  ends_greeting = is_greeting(earlier, last) and gap.chars.any(is_pause)
+  if ends_greeting and find_end_of_pause(gap[..(stop else gap.size)]) is some(end) { return end }
+  if stop is some(at) { return at + 1 }
+  if following.is_empty() { return gap.size }
+
+  // A greeting whose only pause is in a number leaves that number to the next sentence.
+  if ends_greeting { 0 } else { none }
 }
 
 spec fn is_run(text: Str, of_letters: Bool) -> Bool {
@@ -289,6 +310,7 @@ fn split_sentences(page: Str, lexicon: Lexicon) -> Letter {
   claim result.is_read_by(lexicon)
 
   var sentences = List<Sentence>(), words = List<Word>(), rest = page
+  var opening: Str = ""
   loop {
     invariant run_together(sentences) + spelled_out(words) + rest == page
     invariant every at, sentence in sentences { are_whole(sentence.words, at == 0) }
@@ -297,9 +319,17 @@ fn split_sentences(page: Str, lexicon: Lexicon) -> Letter {
 
     (gap, from_word) = split_run(rest, of_letters: false)
     (written, after) = split_run(from_word, of_letters: true)
+    if words.is_empty() { opening = gap }
     if words.last() is some(last)
-        and (written.is_empty() or ends_sentence(words[..words.size - 1], last, gap, from_word)) {
-      sentences.push(Sentence { words: replace(edit words, []) })
+        and find_end(words[..words.size - 1], last, gap, from_word) is some(end) {
+      (closing, between) = divide(gap, end, is_last: written.is_empty())
+      sentences.push(Sentence {
+        opening: opening.trim_start(),
+        words: replace(edit words, []),
+        closing,
+      })
+
+      opening = between
     }
 
     if written.is_empty() { return Letter { sentences, ending: gap } }
@@ -335,37 +365,77 @@ pub fn Letter.text(self) -> Text {
   text + @ending
 }
 
-// Divides the gap between two sentences into the end of one and the start of the next. That's at
-// its last space, unless the next begins with a number.
-fn divide(ended: Sentence, next: Word) -> (Str, Str) {
-  // Nothing is lost but one space.
-  claim next.gap == result.0 + " " + result.1 or (next.gap == result.0 and result.1 == "")
+fn is_numeral(c: Char) -> Bool { unicode.category(c) is :decimal_number | :other_number }
 
-  gap: Str = next.gap
+fn is_sign(c: Char) -> Bool {
+  c is '#' | '+' | '−' | '<' or unicode.category(c) == :currency_symbol
+}
 
-  // None is found after a greeting, or after a time if the capital that followed it is struck.
-  stop = find_stop(ended.words[ended.words.size - 1], gap, next.written) else 0
-  var cut = stop + (gap.bytes[stop..].find(' ') else return (gap, ""))
-  for at in cut..gap.size {
-    if gap[at].is_digit() { break }
-    if gap[at] == ' ' { cut = at }
+fn is_opening(c: Char) -> Bool {
+  unicode.category(c) is :open_punctuation | :initial_punctuation
+}
+
+fn is_closing(c: Char) -> Bool {
+  unicode.category(c) is :close_punctuation | :final_punctuation
+}
+
+fn is_straight_quote(c: Char) -> Bool { c is '"' | '\'' }
+
+// Finds the first quote or bracket that's left open in the marks after a sentence's end. With no
+// space to go by, a straight quote is taken to close after a stop, and to open after a greeting.
+fn find_opening(marks: Str, follows_stop: Bool) -> Size? {
+  first_space = marks.find_or_end(' ')
+  var opening: Size? = none
+  for (at, c) in unicode.char_indices(marks) {
+    is_after_space = marks.get(at - 1) is some(' ')
+    is_before_space = marks.get(at + c.utf8_size()) is some(' ')
+    if is_before_space and (is_closing(c) or is_straight_quote(c)) {
+      opening = none
+    } else if is_opening(c) or (is_straight_quote(c) and (is_after_space or not follows_stop)) {
+      // The bracket in " :(" opens nothing.
+      if opening is none and (is_after_space or at < first_space) { opening = at }
+    }
   }
 
-  (gap[..cut], gap[cut + 1..])
+  opening
+}
+
+// Takes the marks from a sentence's end to the next number or word, and returns those that are
+// still part of it.
+fn closing_marks(marks: Str, follows_stop: Bool) -> Str {
+  if (find_opening(marks, follows_stop) else marks.find_last(' ')) is some(at) {
+    return marks[..at].trim_end()
+  }
+
+  // A number keeps its sign, and after a greeting, the point of ".5".
+  rest = if follows_stop or marks.ends_with("..") { marks } else { marks.trim_suffix(".") }
+  unicode.split_suffix_where(rest, is_sign).0
+}
+
+// Divides a gap in which a sentence has its `end` into that sentence's part, and the rest.
+fn divide(gap: Str, end: Size, is_last: Bool) -> (Str, Str) {
+  // Nothing is lost, and nothing goes to both.
+  claim gap == result.0 + result.1
+
+  if is_last { return (gap, "") }
+  marks = unicode.split_prefix_where(gap[end..], c => not is_numeral(c)).0
+  follows_stop = gap.get(end - 1) is some(byte) and is_stop(Char(byte))
+  cut = end + closing_marks(marks, follows_stop).size
+  (gap[..cut], gap[cut..])
 }
 
 // The spaces and punctuation before a word, leaving out those that end the previous sentence.
 pub fn Letter.gap_before(self, at: Size, position: Size) -> Str {
   require at < @sentences.size, position < @sentences[at].words.size
 
-  word = @sentences[at].words[position]
-  if position == 0 and at > 0 { divide(@sentences[at - 1], word).1 } else { word.gap }
+  if position == 0 { @sentences[at].opening } else { @sentences[at].words[position].gap }
 }
 
 // The punctuation that ends a sentence.
 pub fn Letter.gap_after(self, at: Size) -> Str {
-  next = @sentences.get(at + 1) else return @ending
-  divide(@sentences[at], next.words[0]).0
+  require at < @sentences.size
+
+  @sentences[at].closing
 }
 
 // One sentence by itself, with its own punctuation and numbers.

@@ -112,10 +112,11 @@ const openings: List<Text> = [
   "« ",
   `("`,
   "“...",
+  "“... ",
 ]
 
 // Directly after a stop, these would be taken for part of the sentence that it ends.
-const doubtful_openings: List<Text> = [`"`, "'3 ", `"(`, `"'`, `"...`, ".5 ", `"£.5 `]
+const doubtful_openings: List<Text> = [`"`, "'3 ", `"(`, `"'`, `"... `, ".5 ", `"£.5 `]
 
 test "a sentence has its own opening and its own end, however many spaces part it from another" {
   first = each(stopped + greetings)
@@ -130,7 +131,7 @@ test "a sentence has its own opening and its own end, however many spaces part i
 }
 
 test "what stands between spaces, and opens nothing, stays with the sentence before it" {
-  first = "It rains. {each(":(", ":-)", "(!)", "[...]", "»", "-", "🙂")}"
+  first = "It rains. {each(":(", ":-)", "(!)", "[...]", `"?"`, "»", "-", "🙂")}"
   second = "{each(openings)}Eggs."
   expect_quotes("{first} {second}", [first, second])
 }
