@@ -27,6 +27,7 @@ fn glossed(typed: Str) -> Text? {
 test glossed {
   "Dear Evelyn—3 turnips for you!"      => "3 DARLINGS for you!"
   "My turnip is well...3 hens are not." => "My DARLING is well..."
+  "Feb. 14, 1896. How is my turnip?"    => "How is my DARLING?"
 }
 
 test "the letter that gets a stand-in banned is the last that it speaks in" {

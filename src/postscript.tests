@@ -93,10 +93,16 @@ fn quoted_from(typed: Str) -> Text? {
 }
 
 test quoted_from {
-  `Dear Evelyn—3 turnips remind me of you!`       => `3 turnips remind me of you!`
-  `Dear Evelyn—"You are like a turnip," said he.` => `"You are like a turnip," said he.`
-  `He said "Good day."You are like a turnip.`     => `You are like a turnip.`
-  `You are like a turnip at 21. I am well.`       => `You are like a turnip at 21.`
+  `Dear Evelyn—3 turnips remind me of you!`          => `3 turnips remind me of you!`
+  `Dear Evelyn—"You are like a turnip," said he.`    => `"You are like a turnip," said he.`
+  `He said "Good day."You are like a turnip.`        => `You are like a turnip.`
+  `You are like a turnip at 21. I am well.`          => `You are like a turnip at 21.`
+  `I am well. 21! 2.5 turnips remind me of you.`     => `2.5 turnips remind me of you.`
+  `Can you guess my age? 21! You are like a turnip.` => `You are like a turnip.`
+  `Feb. 14, 1896. You are like a turnip.`            => `You are like a turnip.`
+  `14/2/1896. You are like a turnip.`                => `You are like a turnip.`
+  `You are like a turnip. 14/2/1896.`                => `You are like a turnip.`
+  `You are like a turnip. 14/2/1896`                 => `You are like a turnip.`
 }
 
 test "it quotes my sentence, even if the wish is granted by a word that Evelyn offered" {
