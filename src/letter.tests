@@ -59,7 +59,7 @@ test "a sentence keeps all that comes before its stop, after a period that ends 
 
 test "a sentence that ends at a time keeps both its periods, and no more" {
   first = each("Come at 9 p.m.", "(Come at 9 A.M.)")
-  second = each("Eggs.", "3 Eggs.", "2. Eggs.", "10 P.M.", "Or at 10 a.m.")
+  second = each("Eggs.", "3 Eggs.", "10 P.M.", "Or at 10 a.m.")
   letter = originals.parse("{first} {second}")
   expect List.filled_by(letter.sentences.size, at => letter.sentence_text(at)) == [first, second]
 }
@@ -139,6 +139,41 @@ test "what stands between spaces, and opens nothing, stays with the sentence bef
 test "a greeting that's ended by the pause in a number doesn't cut the number" {
   second = each("3,000 eggs.", "9:30 is late.", "3-legged geese.")
   expect_quotes("Dear Evelyn {second}", ["Dear Evelyn", second])
+}
+
+const lone_numbers: List<Text> = [
+  "2.",
+  "21!",
+  "14, 1896.",
+  "14/2/1896.",
+  "3.30?!",
+  "£2;",
+  "½.",
+  "(21.)",
+  `“21!”`,
+  `2"!"`,
+  "1... 2... 3!",
+]
+
+test "numbers with no word in their sentence are part of no other" {
+  first = each(stopped + greetings)
+  space = each("", " ")
+  for number in lone_numbers {
+    for second in ["Eggs.", "Kisses at 21!", "2.5 Eggs.", "“£3 Eggs?”"] {
+      expect_quotes([number, first, number, second, number].join(space), [first, second])
+    }
+  }
+
+  for number in lone_numbers + ["21", "14-2-1896", "(3.30)", "£2"] {
+    expect_quotes("{first}{space}{number}", [first])
+  }
+}
+
+test "a letter's first and last sentences keep all that's their own" {
+  closing = each("", " 21", " at 3.30", " (1896).", ", Rev. 3", " at 9 p.m.", `."`, ". :)", "! (")
+  for opening in openings + doubtful_openings + ["... ", "- "] {
+    expect_quotes("{opening}Eggs{closing}", ["{opening}Eggs{closing}"])
+  }
 }
 
 test "a letter reads as it was written" (typed: Text) {
