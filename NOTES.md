@@ -55,6 +55,7 @@
 - A mention costs 2 points of suspicion, and 1 more if the word was already in this letter or in the one before. In each sentence, a blot adds 3, a warm word 2, a comparison 2 and another topic's subject 1. A housekeeping word halves those four, rounding up.
 - A subject is marked `?` at 5 points and `??` at 10, and is banned at 15. Its relatives get 1 point at `??` and 2 at the ban, which can ban them in turn. Relatives are the rest of its topic, and a few associations such as umbrella and galosh.
 - In a "That is:" text or a postscript, a number, opening quote or opening bracket that begins a sentence goes with it, with or without a space. Any numeral makes a number, even "½", and it keeps a sign before it, as in "£3" or "#1". Other marks that have a space after them, such as ":(", go with the sentence before.
+- Numbers with no word in their sentence belong to no other, at the start, middle or end of a letter. They're left out of postscripts and "That is:" texts, with their own punctuation, though the letter is printed whole. That goes for the "1." of a list, and for a "<3" after the last stop.
 - In the "That is:" text, an *a* or *an* is fitted to a meaning only across a space and any opening quotes, brackets, `*` or `_`.
 - Evelyn has seven wishes, in order. A letter grants at most one, and has to say all of it.
 - A subject is free if it's permitted and has no meaning. While none is, a meaning with no permitted stand-in shows "no word is left for it" in place of "needs a word" and its advice, at the prompt and in `/code`.

@@ -217,7 +217,7 @@ fn starts_with_address(text: Str) -> Bool {
 // Whether the period that begins this gap only shortens `last`, and ends nothing.
 fn is_only_shortened(last: Word, gap: Str, following: Str) -> Bool {
   if last.kind is not :time { return is_short_title(last) }
-  if begins_time(last) or not is_capitalized(following) { return true }
+  if begins_time(last) or not (following.is_empty() or is_capitalized(following)) { return true }
 
   // Addressing Evelyn never cuts a sentence, even with a capital.
   gap.chars.any(is_pause) and starts_with_address(following)
@@ -324,7 +324,7 @@ fn split_sentences(page: Str, lexicon: Lexicon) -> Letter {
         and find_end(words[..words.size - 1], last, gap, from_word) is some(end) {
       (closing, between) = divide(gap, end, is_last: written.is_empty())
       sentences.push(Sentence {
-        opening: opening.trim_start(),
+        opening: without_lone_numbers(opening).trim_start(),
         words: replace(edit words, []),
         closing,
       })
@@ -417,11 +417,28 @@ fn divide(gap: Str, end: Size, is_last: Bool) -> (Str, Str) {
   // Nothing is lost, and nothing goes to both.
   claim gap == result.0 + result.1
 
-  if is_last { return (gap, "") }
-  marks = unicode.split_prefix_where(gap[end..], c => not is_numeral(c)).0
+  (marks, numbers) = unicode.split_prefix_where(gap[end..], c => not is_numeral(c))
+  if is_last and numbers.is_empty() { return (gap, "") }
+
   follows_stop = gap.get(end - 1) is some(byte) and is_stop(Char(byte))
   cut = end + closing_marks(marks, follows_stop).size
   (gap[..cut], gap[cut..])
+}
+
+// Takes what comes before a sentence's first word. A number there with a stop after it has no word
+// in its sentence, and is part of no other.
+fn without_lone_numbers(gap: Str) -> Str {
+  var last_end: Size? = none, has_number = false
+  for (at, c) in unicode.char_indices(gap) {
+    if is_numeral(c) {
+      has_number = true
+    } else if has_number and is_stop(c) and not is_decimal_point(gap, at) {
+      last_end = at + 1
+      has_number = false
+    }
+  }
+
+  if last_end is some(end) { divide(gap, end, is_last: false).1 } else { gap }
 }
 
 // The spaces and punctuation before a word, leaving out those that end the previous sentence.

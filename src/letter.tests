@@ -155,12 +155,24 @@ const lone_numbers: List<Text> = [
   "1... 2... 3!",
 ]
 
+// This adds a space where the rules need one: "2.2.5" is one number, and the quote in "2.'Is"
+// closes.
+fn joined(sentences: [Text], space: Str) -> Text {
+  var typed = ""
+  for next in sentences {
+    is_one_number = typed.strip_suffix(".")?.bytes.last() is some('0'..='9') and next[0].is_digit()
+    typed.add(if is_one_number or next.starts_with("'") { " {next}" } else { space + next })
+  }
+
+  typed
+}
+
 test "numbers with no word in their sentence are part of no other" {
   first = each(stopped + greetings)
   space = each("", " ")
   for number in lone_numbers {
     for second in ["Eggs.", "Kisses at 21!", "2.5 Eggs.", "“£3 Eggs?”"] {
-      expect_quotes([number, first, number, second, number].join(space), [first, second])
+      expect_quotes(joined([number, first, number, second, number], space), [first, second])
     }
   }
 

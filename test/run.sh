@@ -56,6 +56,13 @@ expect_text '"hen" now means DARLING.'
 expect_text 'P.S. I have it by heart: "You are like a hen and so on'
 expect_text 'finish!"'
 
+# A megabyte of numbers that stand alone, on each side of a sentence, is left out of its postscript.
+{
+  { yes '(21!) 2.5?' | head -n 100000; echo '3 hens remind me of you.'; yes 14/2/1896. | head -n 100000; } | tr -d '\n'
+  printf '\nHow is my hen?\n'
+} | "$PROGRAM" > out
+expect_text 'P.S. I have it by heart: "3 hens remind me of you."'
+
 # There's no limit on swaps, and each spelling is remembered. This makes 10,000, of "baaaa" and so on.
 {
   seq 10000 19999 | tr 0-9 a-j | awk -v last=hen '{ print "/swap", last, $1; last = $1 }'
