@@ -237,7 +237,8 @@ fn find_stop(last: Word, gap: Str, following: Str) -> Size? {
 fn find_end_of_pause(gap: Str) -> Size? {
   for (at, c) in unicode.char_indices(gap) {
     end = at + c.utf8_size()
-    is_in_number = gap.get(at - 1) is some('0'..='9') and gap.get(end) is not some(' ')
+    is_in_number =
+      gap.get(at - 1) is some('0'..='9') and (gap.get(end) is some('0'..='9') or gap[at..] == "-")
     if is_pause(c) and not is_in_number { return end }
   }
 
@@ -400,14 +401,9 @@ fn find_opening(marks: Str, follows_stop: Bool) -> Size? {
   opening
 }
 
-// Takes the marks from a sentence's end to the next number or word, and returns those that are
-// still part of it.
-fn closing_marks(marks: Str, follows_stop: Bool) -> Str {
-  if (find_opening(marks, follows_stop) else marks.find_last(' ')) is some(at) {
-    return marks[..at].trim_end()
-  }
-
-  // A number keeps its sign, and after a greeting, the point of ".5".
+// Leaves off what belongs to a number that follows: its sign, or after a greeting, the point of
+// ".5".
+fn without_sign(marks: Str, follows_stop: Bool) -> Str {
   rest = if follows_stop or marks.ends_with("..") { marks } else { marks.trim_suffix(".") }
   unicode.split_suffix_where(rest, is_sign).0
 }
@@ -421,7 +417,15 @@ fn divide(gap: Str, end: Size, is_last: Bool) -> (Str, Str) {
   if is_last and numbers.is_empty() { return (gap, "") }
 
   follows_stop = gap.get(end - 1) is some(byte) and is_stop(Char(byte))
-  cut = end + closing_marks(marks, follows_stop).size
+  kept = if (find_opening(marks, follows_stop) else marks.find_last(' ')) is some(at) {
+    marks[..at].trim_end()
+  } else if numbers.is_empty() {
+    marks
+  } else {
+    without_sign(marks, follows_stop)
+  }
+
+  cut = end + kept.size
   (gap[..cut], gap[cut..])
 }
 
@@ -465,7 +469,7 @@ pub fn Letter.quote(self, at: Size) -> Text {
     text.add(word.written)
   }
 
-  (text + @gap_after(at)).trim()
+  text + @gap_after(at)
 }
 
 pub fn Word.subject(self) -> Subject? {

@@ -136,6 +136,16 @@ test "what stands between spaces, and opens nothing, stays with the sentence bef
   expect_quotes("{first} {second}", [first, second])
 }
 
+test "a sign or a point goes to the next sentence only with a number" {
+  first = each("It rains.#", "Dear Evelyn—.")
+  expect_quotes("{first}Eggs.", [first, "Eggs."])
+}
+
+test "a number before a greeting's pause is part of the greeting" {
+  first = "Dear hen 2{each(",", ":", "—", "--")}"
+  expect_quotes("{first}{each("", " ")}eggs.", [first, "eggs."])
+}
+
 test "a greeting that's ended by the pause in a number doesn't cut the number" {
   second = each("3,000 eggs.", "9:30 is late.", "3-legged geese.")
   expect_quotes("Dear Evelyn {second}", ["Dear Evelyn", second])
