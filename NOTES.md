@@ -1,7 +1,8 @@
 # Notes
 
 ## Open questions
-- Should a postscript show a word that has been banned since I wrote it? The ticket quotes my sentence "as it left Aunt Honoria's hands", but rule 1 lets no banned word through in a later letter. Rule 1 is kept, so Evelyn then has by heart "You are like a ██████.", and the blot costs nothing.
+- Should a date after "p.m.," stay in its sentence? By the rule for times, "Meet the hen at 9 p.m., 14/2/1896." ends at "p.m.," unless a word in lower case follows. The date then stands alone, and is left out of a postscript or a "That is:" text.
+- Should a pet name address Evelyn after a time? It takes the place of "Evelyn" only in a greeting, so "at 9 p.m., Dear turnip, with the umbrella" is cut at the capital, though "at 9 p.m., Dear Evelyn, with the umbrella" isn't.
 
 ## Rules that must always hold
 1. A banned word never gets through in a later letter, mine or my sweetheart's, in the singular or the plural. No innocent word is struck with it.
@@ -10,7 +11,7 @@
 4. A stand-in never changes its meaning behind my back.
 5. The chaperone never forgets: her suspicion never falls, and no ban is lifted.
 6. Careful writing can win, and no game gets stuck short of an ending.
-7. Addressing Evelyn in the middle of a sentence, or giving somebody a title, doesn't cut my sentence in two.
+7. Addressing Evelyn in the middle of a sentence, or giving somebody one of the titles *Mr., Mrs., Dr., St.* and *Rev.*, doesn't cut my sentence in two.
 8. Evelyn and Aunt Honoria agree on where a sentence ends, and a sentence with a blot in it introduces nothing.
 9. Each hinting verb means the same, and costs the same, in every form.
 10. A wish is granted only by stand-ins that got through, and the screen shows just what Evelyn understood.
@@ -45,7 +46,7 @@
 - The period directly after *Mr, Mrs, Dr, St* or *Rev*, in any capitals, doesn't end a sentence. A further stop does, and so does the period after a number such as "21st".
 - In "a.m." and "p.m.", in any capitals, with both periods and no space inside, the first period ends nothing. The second ends a sentence only if the next word was typed with a capital, even one that's then struck, or there's no next word. A further stop ends it as usual, and so does the period after an initial.
 - By rule 7, that capital ends nothing if it follows a comma, colon or dash and addresses Evelyn, as in "at 9 p.m., Evelyn, with the umbrella". An address is any titles or words that fit a greeting, then "Evelyn", and then a comma, colon, dash or stop, or the letter's end.
-- The letters of "a.m." and "p.m." never help to make a comparison. They count as two words that mean nothing, like those of "o'clock".
+- The letters of "a.m." and "p.m." never help to make a comparison. They count as two words that mean nothing, like those of "o'clock". Without its periods, "6 am" isn't a time, and its "am" can make a comparison.
 - "Miss", written just so, is a title if a word with a capital follows it, with only spaces between. It's then neither a hint nor a warm word, even if the name is struck.
 - A sentence introduces at most one stand-in: its first subject that has no meaning yet. Its last hint gives the meaning, and an endearment counts only if there's no other hint.
 - In a letter that's passed, mine or Evelyn's, each sentence introduces what it would if the meanings from that letter's earlier sentences were already known. That goes for which subject is new, and for what a comparison passes on.

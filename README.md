@@ -28,7 +28,7 @@ Hints and comparisons are found by fixed words and simple grammar, so other phra
 - You can greet Evelyn by any subject, directly after an endearment, as in "Dear turnip,". Whatever looks like that is a greeting too, so "My dear umbrella, which I held all evening, is wet" makes umbrella mean DARLING, and not EMBRACE.
 - After "a.m." or "p.m.", a capital is what begins a new sentence. So "Meet me at 9 p.m. Monday with the umbrella" is read as two, and "We met at 9 p.m. the umbrella is wet" as one. You can still address Evelyn there, if you set the name off: "at 9 p.m., Evelyn, with the umbrella".
 
-A postscript or a "That is:" text gives whole sentences, each with any number, opening quote or opening bracket that begins it. Where no space parts two sentences, the game has to guess about a straight quote. It opens after a greeting's comma, colon or dash, as in `Dear Evelyn—"You are`, and closes after a stop, as in `"Good day."You are`. Type a space if you mean the other.
+A postscript or a "That is:" text gives whole sentences, each with any number, opening quote or opening bracket that begins it. Numbers with no word in their sentence, such as a date by itself, are left out. Where no space parts two sentences, the game has to guess about a straight quote. It opens after a greeting's comma, colon or dash, as in `Dear Evelyn—"You are`, and closes after a stop, as in `"Good day."You are`. Type a space if you mean the other.
 
 ## Words of your own
 
@@ -91,13 +91,13 @@ These hold for every letter, yours or Evelyn's, and for your own words as for th
 ## Where the proofs stop
 They cover the calls that return, so they don't rule out a crash. A few indexes and sums are checked at run time. These are only tested:
 - Making what you type legible: dropping invisible characters, underlining and other loose marks, turning fancy letters into plain ones, and a typed █ into #. Also which characters count as letters.
-- Where a sentence ends: after a greeting, or between a time and a capital, but not after *Mr, Mrs, Dr, St* or *Rev*, in a number or a time, or where you address Evelyn in the middle. Any other short title, such as "Col.", does end one.
-- Which of two sentences gets the punctuation and numbers between them, in a "That is:" text or a postscript. Also which punctuation may come between an *a* and its stand-in, for the *a* to be made to fit.
+- Where a sentence ends: after a greeting by name or by pet name, or between a time and a capital, but not after *Mr, Mrs, Dr, St* or *Rev*, in a number or a time, or where you address Evelyn in the middle. Any other short title, such as "Col.", does end one.
+- Which of two sentences gets the punctuation and numbers between them, and which numbers stand alone and are left out, in a "That is:" text or a postscript. Also which punctuation may come between an *a* and its stand-in, for the *a* to be made to fit.
 - Which words are improper, hints, warm, housekeeping or ways to say *you*, which sentences are comparisons, and which meanings each wish needs.
 - That each hinting verb means and costs the same in every form, and that the title "Miss" isn't one.
 - That every form of the eight improper verbs is improper, and that "a.m." and "p.m." make no comparison.
 - How much suspicion a letter earns, how it spreads, and how much it takes to get a word marked or banned.
-- Reading a `/swap` line, the plural that a new word gets, and which words the rules already read. Also that a swap is accepted whenever it should be, and which refusal is given, which are compared with a plain model.
+- Reading a `/swap` line, the plural that a new word gets, and which words the rules already read or would find in a contraction. Also that a swap is accepted whenever it should be, and which refusal is given, which are compared with a plain model.
 - A postscript's wording, and that the kept sentence is copied into it with your words, capitals, punctuation and numbers.
 - What Evelyn and the diary say, even of your own words, and that a reply is never returned or burned.
 - That the screen shows each letter, its postscript, its "That is:" text and its reports as they were worked out. Also that the prompt gives its warning just when too few words are left, and whether a meaning "needs a word" or has none left.
