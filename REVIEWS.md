@@ -1,5 +1,7 @@
 # Reviews
 
+The ticket "Fix five faults in what Evelyn learns and quotes" has since fixed both bugs in the two reviews of 2027-01-07, and settled all of their questions.
+
 ## 2027-01-07, after the postscript (15a34ac)
 One small bug, which garbles text and changes nothing in the game. Each example begins a new game.
 
