@@ -1,9 +1,5 @@
 # Notes
 
-## Open questions
-- Should a date after "p.m.," stay in its sentence? By the rule for times, "Meet the hen at 9 p.m., 14/2/1896." ends at "p.m.," unless a word in lower case follows. The date then stands alone, and is left out of a postscript or a "That is:" text.
-- Should a pet name address Evelyn after a time? It takes the place of "Evelyn" only in a greeting, so "at 9 p.m., Dear turnip, with the umbrella" is cut at the capital, though "at 9 p.m., Dear Evelyn, with the umbrella" isn't.
-
 ## Rules that must always hold
 1. A banned word never gets through in a later letter, mine or my sweetheart's, in the singular or the plural. No innocent word is struck with it.
 2. The chaperone judges only what's on the page. What we privately mean by a word makes no difference to her.

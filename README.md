@@ -27,6 +27,8 @@ Hints and comparisons are found by fixed words and simple grammar, so other phra
 - A greeting is a sentence of its own, and whatever looks like one is one, even "My kisses, Evelyn,". So "My kisses, Evelyn, are like muffins on your lips" is misread as two sentences, and introduces muffin in spite of its blot.
 - You can greet Evelyn by any subject, directly after an endearment, as in "Dear turnip,". Whatever looks like that is a greeting too, so "My dear umbrella, which I held all evening, is wet" makes umbrella mean DARLING, and not EMBRACE.
 - After "a.m." or "p.m.", a capital is what begins a new sentence. So "Meet me at 9 p.m. Monday with the umbrella" is read as two, and "We met at 9 p.m. the umbrella is wet" as one. You can still address Evelyn there, if you set the name off: "at 9 p.m., Evelyn, with the umbrella".
+- A pet name can't address Evelyn there. "Meet me at 9 p.m., Dear turnip, with the umbrella." is cut at the capital, and introduces nothing, so write "dear" in lower case.
+- A date after a time stands alone, unless a word in lower case follows it. So "Meet my turnip at 9 p.m., 14/2/1896." is printed whole, but is quoted only as far as "p.m.,".
 
 A postscript or a "That is:" text gives whole sentences, each with any number, opening quote or opening bracket that begins it. Numbers with no word in their sentence, such as a date by itself, are left out. Where no space parts two sentences, the game has to guess about a straight quote. It opens after a greeting's comma, colon or dash, as in `Dear Evelyn—"You are`, and closes after a stop, as in `"Good day."You are`. Type a space if you mean the other.
 
