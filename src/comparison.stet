@@ -1,6 +1,7 @@
 // Spots a comparison by its grammar, which the chaperone and the sweetheart can both see.
-import ./letter { Sentence, word_set }
+import ./letter { Sentence }
 import ./lexicon { Lexicon }
+import ./word_lists { word_set }
 
 const likening_words = word_set("""
   than resemble resembles resembled remind reminds reminded compare compares compared liken likens

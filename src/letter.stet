@@ -1,9 +1,12 @@
 // A letter as anyone can see it: words, in sentences. It holds no private meanings.
 import unicode
+import ./characters { is_decimal_point, is_letter, is_pause, is_stop }
 import ./lexicon { Lexicon }
 import ./meanings
 import ./subjects { Subject }
+import ./typing { legible }
 import ./verbs { Verb }
+import ./word_lists { word_set }
 
 pub type Kind =
   | subject(Subject)
@@ -71,11 +74,6 @@ pub fn looks_for(key: Str) -> Bool {
   greeting_words.has(key) or short_titles.has(key) or key == sweetheart_key or key is "miss" | "for"
 }
 
-pub fn word_set(words: Str) -> Set<Text> { Set.of(words.words().map(word => "{word}")) }
-
-// Unicode counts some apostrophes and accents as letters, such as the one in "henʼs".
-fn is_letter(c: Char) -> Bool { unicode.is_letter(c) and c is not '\u{2b9}'..='\u{2ff}' }
-
 // This is empty unless only spaces come before the word.
 fn leading_word(text: Str) -> Str { unicode.split_prefix_where(text.trim_start(), is_letter).0 }
 
@@ -116,51 +114,6 @@ fn Word.new(earlier: [Word], gap: Str, written: Str, after: Str, lexicon: Lexico
   Word { gap, written, key, kind, is_plural }
 }
 
-// These draw a line under or through the character before them, and are never taken for accents.
-fn is_ruling(c: Char) -> Bool { c is '\u{331}'..='\u{336}' }
-
-// A mark that hasn't merged with its Latin letter, as an accent does, would cut the word in two.
-fn without_loose_marks(composed: Str) -> Text {
-  var page = "", is_on_latin = false
-  for c in composed.chars {
-    is_mark = unicode.category(c) is :nonspacing_mark | :spacing_mark | :enclosing_mark
-    if not is_mark { is_on_latin = unicode.script(c) == :latin }
-    if not (is_mark and is_on_latin) { page.push_char(c) }
-  }
-
-  page
-}
-
-// Turns "ﬁ" into "fi", "ⓗ" into "h" and "…" into "...". It leaves "™" and "½" alone, since their
-// plain forms would run into the word or the number beside them.
-fn plain_form(c: Char) -> Text {
-  plain = unicode.nfkc("{c}")
-  reads_alike = if is_letter(c) {
-    plain.chars.all(is_letter)
-  } else {
-    plain.chars.all(is_stop) or (plain.size == 1 and unicode.category(c) != :other_number)
-  }
-
-  if reads_alike { plain } else { "{c}" }
-}
-
-// Leaves only what shows on a page, so that no invisible character can disguise a word, and no
-// control character reaches the terminal.
-fn legible(typed: Str) -> Text {
-  var page = ""
-  for c in unicode.nfd(typed).chars {
-    if c.is_space() {
-      page.push(' ')
-    } else if c == '█' {
-      page.push('#')  // Only the chaperone makes blots.
-    } else if not (c.is_unsafe_to_print() or unicode.is_default_ignorable(c) or is_ruling(c)) {
-      page.add(plain_form(c))
-    }
-  }
-
-  without_loose_marks(unicode.nfc(page))
-}
-
 fn fits_greeting(key: Str) -> Bool {
   improper_words.has(key) or meanings.is_endearment(key) or greeting_words.has(key)
 }
@@ -185,16 +138,6 @@ fn is_greeting(earlier: [Word], last: Word) -> Bool {
 fn is_short_title(word: Word) -> Bool {
   is_ordinal = word.key == "st" and word.gap.bytes.last() is some('0'..='9')
   short_titles.has(word.key) and not is_ordinal
-}
-
-fn is_stop(c: Char) -> Bool { c is '.' | '!' | '?' | ';' }
-fn is_pause(c: Char) -> Bool { c is ',' | ':' or unicode.category(c) == :dash_punctuation }
-
-// Finds the point in "3.30" and " .5".
-fn is_decimal_point(gap: Str, at: Size) -> Bool {
-  gap.get(at) is some('.')
-    and gap.get(at - 1) is some('0'..='9' | ' ')
-    and gap.get(at + 1) is some('0'..='9')
 }
 
 // Finds "Evelyn," and "Dear Miss Evelyn!", but not "Evelyn says".

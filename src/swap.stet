@@ -9,13 +9,14 @@ import ./noun { Noun }
 import ./post { Post }
 import ./subjects { Subject }
 import ./verbs
+import ./word_lists { word_set }
 
 pub const min_letters = 3
 pub const max_singular_letters = 10
 pub const max_plural_letters = 12
 
 // An apostrophe parts words, so these would be found in "o'clock", "can't" and the like.
-const half_words = letter.word_set("clock can don haven won")
+const half_words = word_set("clock can don haven won")
 
 // The first of these that applies is the one that's given.
 pub type Refusal = malformed | not_listed | too_late | improper | spoken_for
