@@ -1,7 +1,8 @@
 // Aunt Honoria. She's given letters and nothing else, so she can't know what they mean.
 import ./company { Oddity }
-import ./letter { Letter, Sentence, Word }
+import ./letter { Letter, Sentence }
 import ./subjects { Subject }
+import ./word { Word }
 
 // These are points of suspicion.
 const per_mention = 2

@@ -1,8 +1,9 @@
 // The sweethearts' private code: which respectable subject stands in for what.
 import ./comparison { is_comparison }
-import ./letter { Letter, Sentence, Word, sweetheart_key }
+import ./letter { Letter, Sentence, sweetheart_key }
 import ./meanings { Meaning }
 import ./subjects { Subject }
+import ./word { Word }
 import ./word_lists { word_set }
 
 part gloss, learning_rules

@@ -1,7 +1,8 @@
 // What the chaperone thinks odd to find in the same sentence as a respectable subject.
 import ./comparison { is_comparison }
-import ./letter { Sentence, Word }
+import ./letter { Sentence }
 import ./subjects { Subject }
+import ./word { Word }
 import ./word_lists { word_set }
 
 pub type Oddity =

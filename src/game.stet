@@ -3,6 +3,7 @@ import ./chaperone { Inspection }
 import ./code
 import ./courtship { Courtship, Wish }
 import ./diary { Diary, Entry }
+import ./improper_words
 import ./keepsakes { Keepsakes }
 import ./letter { Letter }
 import ./lexicon
@@ -105,7 +106,7 @@ pub fn Game.swap(edit self, words: [Text]) -> Swap {
     @post.aunt.suspicion_of(result.subject) < 5
       and @post.code.meaning_of(result.subject) is none
       and every word: Text {
-        if result.noun.is_spelled(word) { not letter.is_improper(word) }
+        if result.noun.is_spelled(word) { not improper_words.has(word) }
       }
   }
 

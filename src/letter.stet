@@ -1,52 +1,20 @@
 // A letter as anyone can see it: words, in sentences. It holds no private meanings.
 import unicode
-import ./characters { is_decimal_point, is_letter, is_pause, is_stop }
+import ./characters { is_decimal_point, is_pause, is_stop }
+import ./improper_words
 import ./lexicon { Lexicon }
 import ./meanings
 import ./subjects { Subject }
+import ./tokens { is_capitalized, is_run, split_run, starts_with_letter }
 import ./typing { legible }
-import ./verbs { Verb }
+import ./word { Word, is_ink }
 import ./word_lists { word_set }
-
-pub type Kind =
-  | subject(Subject)
-  | verb(Verb)  // one of those that hint at something
-  | improper    // never fit for a letter, such as "kiss"
-  | blot        // inked out
-  | time        // either letter of "a.m." or "p.m."
-  | ordinary
-
-pub type Word {
-  pub readonly gap: Text,  // the spaces and punctuation that come before it
-  pub readonly written: Text,
-  pub readonly key: Text,  // in lower case, for looking it up
-  pub readonly kind: Kind,
-  pub readonly is_plural: Bool = false,  // only ever true of a subject
-}
-  // A word is what it looks like. A blot is only ink.
-  claim if @kind is :blot {
-    is_ink(@written) and @key == ""
-  } else {
-    @key == unicode.lowered(@written)
-  }
-  claim (@kind is :improper) == (improper_words.has(@key) and @kind is not :subject(_))
-
-spec fn is_ink(text: Str) -> Bool { text == "█".repeat(text.size / "█".size) }
 
 // `opening` and `closing` are its own parts of the gaps before and after it. They're kept because
 // they can't be worked out again once words are struck.
 pub data Sentence { opening: Text, words: List<Word>, closing: Text } where words.size > 0
 
 pub data Letter { sentences: List<Sentence>, ending: Text }
-
-// A word is a subject, and a plural, just by its spelling.
-spec fn Word.is_read_by(self, lexicon: Lexicon) -> Bool {
-  @kind is not :blot
-    and (every subject: Subject {
-      (@kind == :subject(subject)) == lexicon.spells(subject, @key)
-    })
-    and @is_plural == (@kind is :subject(subject) and @key != lexicon.singular(subject))
-}
 
 pub spec fn Letter.is_read_by(self, lexicon: Lexicon) -> Bool {
   every sentence in @sentences {
@@ -56,62 +24,12 @@ pub spec fn Letter.is_read_by(self, lexicon: Lexicon) -> Bool {
 
 pub const sweetheart_key = "evelyn"
 
-const improper_words = word_set("""
-  love loves loved loving lover lovers beloved darling darlings sweetheart sweethearts
-  kiss kisses kissed kissing embrace embraces embraced embracing caress caresses caressed caressing
-  adore adores adored adoring desire desires desired desiring passion passions longing longings
-  marry marries married marrying elope elopes eloped eloping
-  marriage marriages wedding weddings tryst trysts
-  """)
-
 const greeting_words = word_set("to oh hello my own very most and")
 const short_titles = word_set("mr mrs dr st rev")
-
-pub fn is_improper(key: Str) -> Bool { improper_words.has(key) }
 
 // The words that this file reads, besides the hints and the improper ones. None can be a subject.
 pub fn looks_for(key: Str) -> Bool {
   greeting_words.has(key) or short_titles.has(key) or key == sweetheart_key or key is "miss" | "for"
-}
-
-// This is empty unless only spaces come before the word.
-fn leading_word(text: Str) -> Str { unicode.split_prefix_where(text.trim_start(), is_letter).0 }
-
-fn is_capitalized(word: Str) -> Bool { word.chars.first() is some(c) and unicode.is_upper(c) }
-
-// Tells "I long for you" from "a long sermon", and "I miss you" from "Miss Pratt".
-fn is_used_as_verb(verb: Verb, written: Str, after: Str) -> Bool {
-  if written == "Miss" { return not is_capitalized(leading_word(after)) }
-  verb != :long or leading_word(after).equals_no_case_ascii("for")
-}
-
-fn begins_time(word: Word) -> Bool { word.kind is :time and word.key != "m" }
-
-// Tells the letters of "a.m." and "p.m." from those of "a hen" and "I'm".
-fn is_in_time(earlier: [Word], key: Str, after: Str) -> Bool {
-  if key is "a" | "p" { return after.first_bytes(3).equals_no_case_ascii(".m.") }
-  earlier.last() is some(last) and begins_time(last)
-}
-
-// `earlier` is its sentence so far, and `after` is the rest of the letter.
-fn Word.new(earlier: [Word], gap: Str, written: Str, after: Str, lexicon: Lexicon) -> Word {
-  claim result.is_read_by(lexicon)
-
-  key = unicode.lower(written)
-  kind: Kind = if lexicon.named(key) is some(subject) {
-    :subject(subject)
-  } else if improper_words.has(key) {
-    :improper
-  } else if verbs.named(key) is some(verb) and is_used_as_verb(verb, written, after) {
-    :verb(verb)
-  } else if is_in_time(earlier, key, after) {
-    :time
-  } else {
-    :ordinary
-  }
-
-  is_plural = kind is :subject(subject) and key != lexicon.singular(subject)
-  Word { gap, written, key, kind, is_plural }
 }
 
 fn fits_greeting(key: Str) -> Bool {
@@ -160,7 +78,7 @@ fn starts_with_address(text: Str) -> Bool {
 // Whether the period that begins this gap only shortens `last`, and ends nothing.
 fn is_only_shortened(last: Word, gap: Str, following: Str) -> Bool {
   if last.kind is not :time { return is_short_title(last) }
-  if begins_time(last) or not (following.is_empty() or is_capitalized(following)) { return true }
+  if last.begins_time() or not (following.is_empty() or is_capitalized(following)) { return true }
 
   // Addressing Evelyn never cuts a sentence, even with a capital.
   gap.chars.any(is_pause) and starts_with_address(following)
@@ -201,12 +119,6 @@ fn find_end(earlier: [Word], last: Word, gap: Str, following: Str) -> Size? {
   if ends_greeting { 0 } else { none }
 }
 
-spec fn is_run(text: Str, of_letters: Bool) -> Bool {
-  every c in text.chars { is_letter(c) == of_letters }
-}
-
-spec fn starts_with_letter(text: Str) -> Bool { text.chars.first() is some(c) and is_letter(c) }
-
 // Only a letter's first word can have no gap.
 spec fn are_whole(words: [Word], is_first_sentence: Bool) -> Bool {
   every at, word in words {
@@ -220,30 +132,6 @@ spec fn are_whole(words: [Word], is_first_sentence: Bool) -> Bool {
 // No word is cut in two, joined to another or hidden in a gap.
 pub spec fn Letter.has_whole_words(self) -> Bool {
   is_run(@ending, false) and every at, sentence in @sentences { are_whole(sentence.words, at == 0) }
-}
-
-// Splits off all the letters that the text starts with, or all the other characters.
-inline fn split_run(text: Str, of_letters: Bool) -> (Str, Str) {
-  claim text == result.0 + result.1
-  claim is_run(result.0, of_letters)
-  claim result.1 == "" or starts_with_letter(result.1) != of_letters
-
-  var size = 0
-  for c in text.chars {
-    invariant size + _rest.size == text.size
-      and text.is_boundary(size)
-      and text.bytes[size..] == _rest
-    invariant is_run(text[..size], of_letters)
-
-    if is_letter(c) != of_letters { break }
-    prove text.bytes[..size + c.utf8_size()]
-      == text.bytes[..size] + text.bytes[size..size + c.utf8_size()]
-    prove utf8_chars(text.bytes[size..size + c.utf8_size()]) == [Int(c)]
-    proof utf8_chars_join(text.bytes[..size], text.bytes[size..size + c.utf8_size()])
-    size += c.utf8_size()
-  }
-
-  (text[..size], text[size..])
 }
 
 // A word is a run of letters, so "turnip's" and "turnip-like" both have a turnip in them.
@@ -415,10 +303,6 @@ pub fn Letter.quote(self, at: Size) -> Text {
   text + @gap_after(at)
 }
 
-pub fn Word.subject(self) -> Subject? {
-  if @kind is :subject(subject) { subject } else { none }
-}
-
 pub spec fn Sentence.mentions(self, subject: Subject) -> Bool {
   any word in @words { word.kind == :subject(subject) }
 }
@@ -439,11 +323,6 @@ pub spec fn Letter.shows(self, subject: Subject, lexicon: Lexicon) -> Bool {
 // Lists every mention, in order.
 pub fn Sentence.subjects(self) -> List<Subject> { @words.filter_map(word => word.subject()) }
 pub fn Letter.subjects(self) -> List<Subject> { @sentences.flat_map(each => each.subjects()) }
-
-// Nothing is left of the word but its length.
-pub fn Word.blotted(self) -> Word {
-  Word { gap: @gap, written: "█".repeat(@written.char_count()), key: "", kind: :blot }
-}
 
 pub fn Sentence.has_blot(self) -> Bool { @words.any(word => word.kind is :blot) }
 pub fn Letter.has_blot(self) -> Bool { @sentences.any(each => each.has_blot()) }

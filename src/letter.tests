@@ -9,24 +9,6 @@ fn Letter.sentence_text(self, at: Size) -> Text {
     + @gap_after(at)
 }
 
-test "a subject is found however it's dressed" {
-  typed = each(
-    "TURNIPS",
-    "the turnip's top",
-    "the turnips’ tops",
-    "turnip-like",
-    "(Turnip!)",
-    "2turnips",
-    "tur\u{200b}nip",
-    "tur\u{ad}nip",
-    "ｔｕｒｎｉｐ",
-  )
-  expect originals.parse(typed).subjects() == [:turnip]
-}
-
-expect originals.parse("Hence the geese, then a hen.").subjects() == [:goose, :hen]
-expect originals.parse("Kisses").sentences[0].words[0].kind == :improper
-
 expect sentence_sizes("One. Two, two! Three three three?! Four; five") == [1, 2, 3, 1, 1]
 expect sentence_sizes("Dear Evelyn, the hens are well.") == [2, 4]
 expect sentence_sizes(each("", " ", "... 42")).is_empty()

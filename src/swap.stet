@@ -3,6 +3,7 @@ import ./code
 import ./command
 import ./company
 import ./comparison
+import ./improper_words
 import ./letter
 import ./meanings
 import ./noun { Noun }
@@ -56,7 +57,7 @@ pub fn propose(words: [Text], post: Post) -> Swap {
   }
 
   spellings = noun.spellings()
-  if spellings.any(word => letter.is_improper(word)) { fail Refusal.improper }
+  if spellings.any(word => improper_words.has(word)) { fail Refusal.improper }
   if not post.lexicon.can_respell(subject, noun) or spellings.any(word => is_reserved(word)) {
     fail Refusal.spoken_for
   }
