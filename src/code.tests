@@ -2,6 +2,7 @@ import sim
 import ./lexicon { Lexicon }
 import ./noun { Noun }
 import ./originals { parse }
+import ./parser
 
 // Returns what the last of these letters introduces.
 fn taught(letters: [Str]) -> List<(Subject, Meaning)> {
@@ -110,7 +111,7 @@ test "an article is made to fit across an opening quote, and not across a number
 test "a respelled subject is read in its own singular and plurals" {
   var lexicon = Lexicon(), code = Code()
   lexicon.respell(:hen, Noun("mouse", "mice"))
-  _ = code.learn(letter.parse("I held a mouse.", lexicon))
-  expect code.gloss(letter.parse("A Mouse, MICE, mouses, a hen.", lexicon))
+  _ = code.learn(parser.parse("I held a mouse.", lexicon))
+  expect code.gloss(parser.parse("A Mouse, MICE, mouses, a hen.", lexicon))
     == "An EMBRACE, EMBRACES, EMBRACES, a hen."
 }

@@ -1,6 +1,7 @@
 // Spots a comparison by its grammar, which the chaperone and the sweetheart can both see.
 import ./letter { Sentence }
 import ./lexicon { Lexicon }
+import ./parser
 import ./word_lists { word_set }
 
 const likening_words = word_set("""
@@ -71,7 +72,7 @@ test "similes and metaphors are comparisons" {
     "Shall I compare thee to a hassock",
     "You are fairer than cabbages",
   )
-  expect is_comparison(letter.parse(typed, Lexicon()).sentences[0])
+  expect is_comparison(parser.parse(typed, Lexicon()).sentences[0])
 }
 
 test "plain talk isn't" {
@@ -87,5 +88,5 @@ test "plain talk isn't" {
     "The hen is a good layer, you know",
     "The hen is a",
   )
-  expect not is_comparison(letter.parse(typed, Lexicon()).sentences[0])
+  expect not is_comparison(parser.parse(typed, Lexicon()).sentences[0])
 }

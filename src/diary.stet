@@ -1,7 +1,7 @@
 // Aunt Honoria's diary. Like her, it's given only what was on the page.
 import ./chaperone { Chaperone, Charge, Inspection }
-import ./letter
 import ./lexicon { Lexicon }
+import ./parser
 import ./recollections { euphemism, moods, reassurances }
 import ./subjects { Subject, Topic }
 
@@ -106,7 +106,7 @@ pub fn Diary.write(edit self, letters: [Inspection], aunt: Chaperone, lexicon: L
   // A complaint can name a second subject, which may have been banned since.
   entry = Entry {
     day: days[turn % days.size],
-    paragraphs: paragraphs.map(text => aunt.strike(letter.parse(text, lexicon)).text()),
+    paragraphs: paragraphs.map(text => aunt.strike(parser.parse(text, lexicon)).text()),
   }
 
   @entries.push(entry)

@@ -5,7 +5,7 @@ import ./originals
 fn entry_after(letters: [Text], lexicon: Lexicon = Lexicon()) -> Text {
   var aunt = Chaperone(), diary = Diary(), text = ""
   for typed in letters {
-    inspection = aunt.inspect(letter.parse(typed, lexicon))
+    inspection = aunt.inspect(parser.parse(typed, lexicon))
     text = diary.write([inspection], aunt, lexicon).paragraphs.join("\n")
   }
 

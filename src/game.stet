@@ -8,6 +8,7 @@ import ./keepsakes { Keepsakes }
 import ./letter { Letter }
 import ./lexicon
 import ./meanings { Meaning }
+import ./parser
 import ./post { Delivery, Post }
 import ./subjects { Subject }
 import ./swap { Swap }
@@ -144,7 +145,7 @@ pub fn Game.play(edit self, typed: Str) -> Round {
   // My letter loses its banned and improper words, and no others.
   claim chaperone.is_struck(
     result.sent.inspection.page,
-    letter.parse(typed, @post.lexicon),
+    parser.parse(typed, @post.lexicon),
     old @post.aunt,
   )
   claim every subject: Subject {
@@ -168,7 +169,7 @@ pub fn Game.play(edit self, typed: Str) -> Round {
   }
 
   // Evelyn answers any letter that isn't returned, while there's something to mention.
-  claim chaperone.deserves(letter.parse(typed, @post.lexicon), result.sent.inspection.verdict)
+  claim chaperone.deserves(parser.parse(typed, @post.lexicon), result.sent.inspection.verdict)
   claim (result.reply is none)
     == (result.sent.inspection.verdict == :returned
       or every subject: Subject { is_banned_after(result.sent, old @post, subject) })
@@ -227,7 +228,7 @@ pub fn Game.play(edit self, typed: Str) -> Round {
   // A shortage of words is never made up, so the warning is final.
   claim @shortfall() >= (old self).shortfall()
 
-  sent = @post.send(letter.parse(typed, @post.lexicon))
+  sent = @post.send(parser.parse(typed, @post.lexicon))
   if sent.inspection.verdict == :returned {
     return Round { sent, granted: none, reply: none, postscript: none, entry: none }
   }

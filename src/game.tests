@@ -58,7 +58,7 @@ test "Evelyn replaces a word that the current wish needs, and the diary notices 
 
 test "there's no postscript if only Evelyn, or the granting letter itself, gave the meaning" {
   var game = Game()
-  _ = game.post.send(letter.parse("You shall be my sweet hen.", game.post.lexicon))
+  _ = game.post.send(parser.parse("You shall be my sweet hen.", game.post.lexicon))
   round = game.play(each("How is my hen?", "You are like a spoon. How is my hen?"))
   expect round.granted == :pet_name and round.reply is not none and round.postscript is none
 }

@@ -4,6 +4,7 @@ import ./code { Code }
 import ./courtship { Wish }
 import ./letter { Letter }
 import ./meanings { Meaning }
+import ./parser
 import ./phrasebook
 import ./post { Delivery, Post }
 import ./subjects { Subject }
@@ -77,7 +78,7 @@ pub spec fn Keepsakes.is_quoted_in(self, postscript: Letter, wish: Wish, post: P
   @sentence_for(wish.meanings()[0]) is some(sentence)
     and chaperone.is_struck(
       postscript,
-      letter.parse(phrasebook.postscript(sentence), post.lexicon),
+      parser.parse(phrasebook.postscript(sentence), post.lexicon),
       post.aunt,
     )
 }
@@ -93,5 +94,5 @@ pub fn Keepsakes.postscript(self, wish: Wish, post: Post) -> Letter? {
   }
 
   sentence = try @sentence_for(wish.meanings()[0])
-  post.aunt.strike(letter.parse(phrasebook.postscript(sentence), post.lexicon))
+  post.aunt.strike(parser.parse(phrasebook.postscript(sentence), post.lexicon))
 }

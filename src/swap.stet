@@ -4,10 +4,10 @@ import ./command
 import ./company
 import ./comparison
 import ./improper_words
-import ./letter
 import ./meanings
 import ./noun { Noun }
 import ./post { Post }
+import ./sentence_ends
 import ./subjects { Subject }
 import ./verbs
 import ./word_lists { word_set }
@@ -36,7 +36,7 @@ fn is_reserved(word: Str) -> Bool {
     or verbs.named(word) is not none
     or company.looks_for(word)
     or code.is_second_person(word)
-    or letter.looks_for(word)
+    or sentence_ends.looks_for(word)
     or comparison.looks_for(word)
     or half_words.has(word)
 }

@@ -1,4 +1,5 @@
 import ./game { Game }
+import ./parser
 
 // Tries a swap, and checks that it changes nothing if it's refused.
 fn refusal_of(edit game: Game, typed: Str) -> Refusal? {
@@ -88,7 +89,7 @@ test "no English word that I can swap in makes a contraction count as a mention"
       var game = Game()
       _ = refusal_of(edit game, "hen {half}")
       _ = refusal_of(edit game, "egg watch {half}")
-      expect (half, letter.parse(contraction, game.post.lexicon).subjects()) == (half, [])
+      expect (half, parser.parse(contraction, game.post.lexicon).subjects()) == (half, [])
     }
   }
 }
@@ -102,7 +103,7 @@ test "it's too late for a subject that's marked, or banned" {
 // In a game, Evelyn's welcome gets a new stand-in marked too.
 test "it's too late for a subject that only has a meaning" {
   var post = Post()
-  _ = post.send(letter.parse("I held a hen.", post.lexicon))
+  _ = post.send(parser.parse("I held a hen.", post.lexicon))
   expect post.aunt.standing(:hen) == :innocent
   expect propose(["hen", "duck"], post) fails :too_late
 }

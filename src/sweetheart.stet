@@ -2,6 +2,7 @@
 import ./letter { Letter }
 import ./lexicon { Lexicon }
 import ./meanings { Meaning }
+import ./parser
 import ./phrasebook { fill }
 import ./post { Delivery, Post }
 import ./subjects { Subject }
@@ -12,7 +13,7 @@ pub fn Sweetheart.new() -> Sweetheart { Sweetheart {} }
 
 // No line has an original subject in its fixed wording, so any subject there is the player's.
 fn has_players_word(line: Str, lexicon: Lexicon) -> Bool {
-  not letter.parse(phrasebook.fixed_wording(line), lexicon).subjects().is_empty()
+  not parser.parse(phrasebook.fixed_wording(line), lexicon).subjects().is_empty()
 }
 
 // A line with one of the player's words is a last resort. Otherwise, no line is repeated until the
@@ -83,5 +84,5 @@ pub fn Sweetheart.reply(edit self, received: Delivery, wanted: [Meaning], post: 
   }
 
   lines.push(@choose(phrasebook.closings, post.lexicon))
-  letter.parse(lines.join(" "), post.lexicon)
+  parser.parse(lines.join(" "), post.lexicon)
 }

@@ -149,10 +149,10 @@ test "where no other line will do, my word counts as a mention, and is struck on
   var post = Post(), evelyn = Sweetheart()
   post.respell(:hen, Noun("have"))  // It's in both of the welcomes for LOVE.
   if is_banned {
-    _ = post.send(letter.parse("Have. ".repeat(6), post.lexicon))
+    _ = post.send(parser.parse("Have. ".repeat(6), post.lexicon))
   }
 
-  received = post.send(letter.parse("My heart is a turnip.", post.lexicon))
+  received = post.send(parser.parse("My heart is a turnip.", post.lexicon))
   reply = post.send(evelyn.reply(received, [], post)).inspection
   expect reply.page.text().starts_with("I {if is_banned { "████" } else { "have" }} had a turnip")
   expect reply.findings.charges.any(charge => charge.subject == :hen) == not is_banned

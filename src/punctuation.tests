@@ -1,5 +1,6 @@
 import ./chaperone { Chaperone }
-import ./originals { sentence_sizes }
+import ./letter { Letter }
+import ./originals
 
 fn Letter.sentence_text(self, at: Size) -> Text {
   words = @sentences[at].words
@@ -8,10 +9,6 @@ fn Letter.sentence_text(self, at: Size) -> Text {
       .join("")
     + @gap_after(at)
 }
-
-expect sentence_sizes("One. Two, two! Three three three?! Four; five") == [1, 2, 3, 1, 1]
-expect sentence_sizes("Dear Evelyn, the hens are well.") == [2, 4]
-expect sentence_sizes(each("", " ", "... 42")).is_empty()
 
 test "a sentence keeps its own punctuation" {
   letter = originals.parse("(One.) \"Two, two!\" Three.Four?")
