@@ -13,3 +13,5 @@ pub fn is_decimal_point(gap: Str, at: Size) -> Bool {
     and gap.get(at - 1) is some('0'..='9' | ' ')
     and gap.get(at + 1) is some('0'..='9')
 }
+
+pub fn is_capitalized(word: Str) -> Bool { word.chars.first() is some(c) and unicode.is_upper(c) }

@@ -3,7 +3,7 @@ import ./letter { Letter, Sentence, are_whole, run_together, spelled_out }
 import ./lexicon { Lexicon }
 import ./punctuation { divide, without_lone_numbers }
 import ./sentence_ends { find_end }
-import ./tokens { split_run, starts_with_letter }
+import ./tokens { Token, starts_with_letter }
 import ./typing { legible }
 import ./word { Word }
 
@@ -15,7 +15,6 @@ pub fn parse(typed: Str, lexicon: Lexicon) -> Letter {
   split_sentences(legible(typed).trim(), lexicon)
 }
 
-// A word is a run of letters, so "turnip's" and "turnip-like" both have a turnip in them.
 fn split_sentences(page: Str, lexicon: Lexicon) -> Letter {
   // Nothing is lost, moved or added.
   claim run_together(result.sentences) + result.ending == page
@@ -30,12 +29,10 @@ fn split_sentences(page: Str, lexicon: Lexicon) -> Letter {
     invariant are_whole(words, sentences.is_empty())
     invariant if words.is_empty() { sentences.is_empty() } else { not starts_with_letter(rest) }
 
-    (gap, from_word) = split_run(rest, of_letters: false)
-    (written, after) = split_run(from_word, of_letters: true)
-    if words.is_empty() { opening = gap }
-    if words.last() is some(last)
-        and find_end(words[..words.size - 1], last, gap, from_word) is some(end) {
-      (closing, between) = divide(gap, end, is_last: written.is_empty())
+    token = Token.first(rest)
+    if words.is_empty() { opening = token.gap }
+    if words.last() is some(last) and find_end(words[..words.size - 1], last, token) is some(end) {
+      (closing, between) = divide(token.gap, end, is_last: token.is_end())
       sentences.push(Sentence {
         opening: without_lone_numbers(opening).trim_start(),
         words: replace(edit words, []),
@@ -45,9 +42,9 @@ fn split_sentences(page: Str, lexicon: Lexicon) -> Letter {
       opening = between
     }
 
-    if written.is_empty() { return Letter { sentences, ending: gap } }
-    word = Word(words, gap, written, after, lexicon)
+    if token.is_end() { return Letter { sentences, ending: token.gap } }
+    word = Word(words, token, lexicon)
     words.push(word)
-    rest = after
+    rest = token.after
   }
 }

@@ -1,9 +1,9 @@
 // Where a sentence ends.
 import unicode
-import ./characters { is_decimal_point, is_pause, is_stop }
+import ./characters { is_capitalized, is_decimal_point, is_pause, is_stop }
 import ./improper_words
 import ./meanings
-import ./tokens { is_capitalized, split_run }
+import ./tokens { Token }
 import ./word { Word }
 import ./word_lists { word_set }
 
@@ -44,36 +44,35 @@ fn is_short_title(word: Word) -> Bool {
 }
 
 // Finds "Evelyn," and "Dear Miss Evelyn!", but not "Evelyn says".
-fn starts_with_address(text: Str) -> Bool {
-  var rest = text
+fn starts_with_address(first: Token) -> Bool {
+  var token = first
   loop {
-    (written, after) = split_run(rest, of_letters: true)
-    (gap, following) = split_run(after, of_letters: false)
-    key = unicode.lower(written)
-    is_last = following.is_empty() or (gap.chars.any(is_stop) and not short_titles.has(key))
-    if key == sweetheart_key { return is_last or gap.chars.any(is_pause) }
+    key = unicode.lower(token.written)
+    next = token.next()
+    is_last = next.is_end() or (next.gap.chars.any(is_stop) and not short_titles.has(key))
+    if key == sweetheart_key { return is_last or next.gap.chars.any(is_pause) }
     if is_last or not (fits_greeting(key) or short_titles.has(key) or key == "miss") {
       return false
     }
 
-    rest = following
+    token = next
   }
 }
 
-// Whether the period that begins this gap only shortens `last`, and ends nothing.
-fn is_only_shortened(last: Word, gap: Str, following: Str) -> Bool {
+// Whether the period that begins the gap only shortens `last`, and ends nothing.
+fn is_only_shortened(last: Word, next: Token) -> Bool {
   if last.kind is not :time { return is_short_title(last) }
-  if last.begins_time() or not (following.is_empty() or is_capitalized(following)) { return true }
+  if last.begins_time() or not (next.is_end() or is_capitalized(next.written)) { return true }
 
   // Addressing Evelyn never cuts a sentence, even with a capital.
-  gap.chars.any(is_pause) and starts_with_address(following)
+  next.gap.chars.any(is_pause) and starts_with_address(next)
 }
 
-// Finds the stop that ends a sentence in the gap after `last`. `following` starts at the next word.
-fn find_stop(last: Word, gap: Str, following: Str) -> Size? {
-  for at, byte in gap.bytes {
-    if at == 0 and byte == '.' and is_only_shortened(last, gap, following) { continue }
-    if is_stop(Char(byte)) and not is_decimal_point(gap, at) { return at }
+// Finds the stop that ends a sentence in the gap after `last`.
+fn find_stop(last: Word, next: Token) -> Size? {
+  for at, byte in next.gap.bytes {
+    if at == 0 and byte == '.' and is_only_shortened(last, next) { continue }
+    if is_stop(Char(byte)) and not is_decimal_point(next.gap, at) { return at }
   }
 
   none
@@ -93,12 +92,13 @@ fn find_end_of_pause(gap: Str) -> Size? {
 
 // Finds where a sentence ends in the gap after `last`, if it does. A greeting is a sentence by
 // itself, so that it colors nothing after it.
-pub fn find_end(earlier: [Word], last: Word, gap: Str, following: Str) -> Size? {
-  stop = find_stop(last, gap, following)
+pub fn find_end(earlier: [Word], last: Word, next: Token) -> Size? {
+  gap = next.gap
+  stop = find_stop(last, next)
   ends_greeting = is_greeting(earlier, last) and gap.chars.any(is_pause)
   if ends_greeting and find_end_of_pause(gap[..(stop else gap.size)]) is some(end) { return end }
   if stop is some(at) { return at + 1 }
-  if following.is_empty() { return gap.size }
+  if next.is_end() { return gap.size }
 
   // A greeting whose only pause is in a number leaves that number to the next sentence.
   if ends_greeting { 0 } else { none }

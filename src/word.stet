@@ -1,9 +1,10 @@
 // One word of a letter, and what kind of word it is.
 import unicode
+import ./characters { is_capitalized }
 import ./improper_words
 import ./lexicon { Lexicon }
 import ./subjects { Subject }
-import ./tokens { is_capitalized, leading_word }
+import ./tokens { Token }
 import ./verbs { Verb }
 
 pub type Kind =
@@ -41,9 +42,9 @@ pub spec fn Word.is_read_by(self, lexicon: Lexicon) -> Bool {
 }
 
 // Tells "I long for you" from "a long sermon", and "I miss you" from "Miss Pratt".
-fn is_used_as_verb(verb: Verb, written: Str, after: Str) -> Bool {
-  if written == "Miss" { return not is_capitalized(leading_word(after)) }
-  verb != :long or leading_word(after).equals_no_case_ascii("for")
+fn is_used_as_verb(verb: Verb, token: Token) -> Bool {
+  if token.written == "Miss" { return not is_capitalized(token.word_beside()) }
+  verb != :long or token.word_beside().equals_no_case_ascii("for")
 }
 
 // Whether this is the "a" of "a.m." or the "p" of "p.m.".
@@ -55,25 +56,25 @@ fn is_in_time(earlier: [Word], key: Str, after: Str) -> Bool {
   earlier.last() is some(last) and last.begins_time()
 }
 
-// `earlier` is its sentence so far, and `after` is the rest of the letter.
-pub fn Word.new(earlier: [Word], gap: Str, written: Str, after: Str, lexicon: Lexicon) -> Word {
+// `earlier` is its sentence so far.
+pub fn Word.new(earlier: [Word], token: Token, lexicon: Lexicon) -> Word {
   claim result.is_read_by(lexicon)
 
-  key = unicode.lower(written)
+  key = unicode.lower(token.written)
   kind: Kind = if lexicon.named(key) is some(subject) {
     :subject(subject)
   } else if improper_words.has(key) {
     :improper
-  } else if verbs.named(key) is some(verb) and is_used_as_verb(verb, written, after) {
+  } else if verbs.named(key) is some(verb) and is_used_as_verb(verb, token) {
     :verb(verb)
-  } else if is_in_time(earlier, key, after) {
+  } else if is_in_time(earlier, key, token.after) {
     :time
   } else {
     :ordinary
   }
 
   is_plural = kind is :subject(subject) and key != lexicon.singular(subject)
-  Word { gap, written, key, kind, is_plural }
+  Word { gap: token.gap, written: token.written, key, kind, is_plural }
 }
 
 pub fn Word.subject(self) -> Subject? {
