@@ -1,8 +1,8 @@
 // The sweethearts' private code: which respectable subject stands in for what.
 import ./comparison { is_comparison }
+import ./greetings { sweetheart_key }
 import ./letter { Letter, Sentence }
 import ./meanings { Meaning }
-import ./sentence_ends { sweetheart_key }
 import ./subjects { Subject }
 import ./word { Word }
 import ./word_lists { word_set }

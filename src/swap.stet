@@ -3,12 +3,13 @@ import ./code
 import ./command
 import ./company
 import ./comparison
+import ./greetings
 import ./improper_words
 import ./meanings
 import ./noun { Noun }
 import ./post { Post }
-import ./sentence_ends
 import ./subjects { Subject }
+import ./titles
 import ./verbs
 import ./word_lists { word_set }
 
@@ -33,10 +34,11 @@ fn is_word(text: Str, max_letters: Int) -> Bool {
 fn is_reserved(word: Str) -> Bool {
   command.is_name(word)
     or meanings.hinted_by(word) is not none
-    or verbs.named(word) is not none
+    or verbs.looks_for(word)
     or company.looks_for(word)
     or code.is_second_person(word)
-    or sentence_ends.looks_for(word)
+    or greetings.looks_for(word)
+    or titles.is_title(word)
     or comparison.looks_for(word)
     or half_words.has(word)
 }

@@ -1,6 +1,8 @@
 // The verbs that hint at something. What one means to Evelyn, and whether the chaperone finds it
 // warm, belong to the verb, so they can't differ between its forms.
 import ./meanings { Meaning }
+import ./titles
+import ./tokens { Token }
 
 // A case's name is its plain form.
 pub table Verb | other_forms: Str                 | meaning: Meaning | is_warm: Bool {
@@ -36,3 +38,17 @@ fn index_forms() -> Map<Text, Verb> {
 
 // Takes a word in lower case.
 pub fn named(word: Str) -> Verb? { verbs_by_form.get(word) }
+
+// Tells "I long for you" from "a long sermon".
+const after_long = "for"
+
+// Whether a word that's spelled like this verb is being used as it.
+pub fn Verb.is_meant_by(self, token: Token) -> Bool {
+  match self {
+    :miss => not titles.is_miss(token)
+    :long => token.word_beside().equals_no_case_ascii(after_long)
+    else => true
+  }
+}
+
+pub fn looks_for(key: Str) -> Bool { named(key) is not none or key == after_long }

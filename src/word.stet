@@ -1,6 +1,5 @@
 // One word of a letter, and what kind of word it is.
 import unicode
-import ./characters { is_capitalized }
 import ./improper_words
 import ./lexicon { Lexicon }
 import ./subjects { Subject }
@@ -41,12 +40,6 @@ pub spec fn Word.is_read_by(self, lexicon: Lexicon) -> Bool {
     and @is_plural == (@kind is :subject(subject) and @key != lexicon.singular(subject))
 }
 
-// Tells "I long for you" from "a long sermon", and "I miss you" from "Miss Pratt".
-fn is_used_as_verb(verb: Verb, token: Token) -> Bool {
-  if token.written == "Miss" { return not is_capitalized(token.word_beside()) }
-  verb != :long or token.word_beside().equals_no_case_ascii("for")
-}
-
 // Whether this is the "a" of "a.m." or the "p" of "p.m.".
 pub fn Word.begins_time(self) -> Bool { @kind is :time and @key != "m" }
 
@@ -65,7 +58,7 @@ pub fn Word.new(earlier: [Word], token: Token, lexicon: Lexicon) -> Word {
     :subject(subject)
   } else if improper_words.has(key) {
     :improper
-  } else if verbs.named(key) is some(verb) and is_used_as_verb(verb, token) {
+  } else if verbs.named(key) is some(verb) and verb.is_meant_by(token) {
     :verb(verb)
   } else if is_in_time(earlier, key, token.after) {
     :time
