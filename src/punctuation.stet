@@ -1,6 +1,7 @@
 // Shares out the punctuation and numbers between two sentences, so that each can be quoted alone.
 import unicode
 import ./characters { is_decimal_point, is_stop }
+import ./sentence_ends { End }
 
 fn is_numeral(c: Char) -> Bool { unicode.category(c) is :decimal_number | :other_number }
 
@@ -18,9 +19,8 @@ fn is_closing(c: Char) -> Bool {
 
 fn is_straight_quote(c: Char) -> Bool { c is '"' | '\'' }
 
-// Finds the first quote or bracket that's left open in the marks after a sentence's end. With no
-// space to go by, a straight quote is taken to close after a stop, and to open after a greeting.
-fn find_opening(marks: Str, follows_stop: Bool) -> Size? {
+// Finds the first quote or bracket that's left open.
+fn find_opening(marks: Str) -> Size? {
   first_space = marks.find_or_end(' ')
   var opening: Size? = none
   for (at, c) in unicode.char_indices(marks) {
@@ -28,7 +28,7 @@ fn find_opening(marks: Str, follows_stop: Bool) -> Size? {
     is_before_space = marks.get(at + c.utf8_size()) is some(' ')
     if is_before_space and (is_closing(c) or is_straight_quote(c)) {
       opening = none
-    } else if is_opening(c) or (is_straight_quote(c) and (is_after_space or not follows_stop)) {
+    } else if is_opening(c) or is_straight_quote(c) {
       // The bracket in " :(" opens nothing.
       if opening is none and (is_after_space or at < first_space) { opening = at }
     }
@@ -37,46 +37,66 @@ fn find_opening(marks: Str, follows_stop: Bool) -> Size? {
   opening
 }
 
-// Leaves off what belongs to a number that follows: its sign, or after a greeting, the point of
-// ".5".
-fn without_sign(marks: Str, follows_stop: Bool) -> Str {
-  rest = if follows_stop or marks.ends_with("..") { marks } else { marks.trim_suffix(".") }
-  unicode.split_suffix_where(rest, is_sign).0
+// The next sentence begins with whatever it opens, or else after the last space.
+fn find_start(marks: Str) -> Size? { find_opening(marks) else marks.find_last(' ') }
+
+// A number keeps its sign, as in "£3".
+fn without_sign(marks: Str) -> Str { unicode.split_suffix_where(marks, is_sign).0 }
+
+// With no space to go by, a straight quote after a stop is taken to close, as in `"Good day."You`.
+fn kept_after_stop(marks: Str, is_before_number: Bool) -> Str {
+  closers = unicode.split_prefix_where(marks, c => c != ' ' and not is_opening(c)).0
+  if find_start(marks[closers.size..]) is some(at) { return marks[..closers.size + at].trim_end() }
+  if is_before_number { without_sign(marks) } else { marks }
 }
 
-// Divides a gap in which a sentence has its `end` into that sentence's part, and the rest.
-pub fn divide(gap: Str, end: Size, is_last: Bool) -> (Str, Str) {
+// A greeting leads into what follows. So a straight quote is taken to open, as in `Evelyn—"You`,
+// and a single period to be the point of ".5".
+fn kept_after_greeting(marks: Str, is_before_number: Bool) -> Str {
+  if find_start(marks) is some(at) { return marks[..at].trim_end() }
+  if not is_before_number { return marks }
+  without_sign(if marks.ends_with("..") { marks } else { marks.trim_suffix(".") })
+}
+
+// Divides the gap in which a sentence ends into that sentence's part, and the rest. `is_last` says
+// that no word follows.
+pub fn divide(gap: Str, end: End, is_last: Bool) -> (Str, Str) {
   // Nothing is lost, and nothing goes to both.
   claim gap == result.0 + result.1
 
-  (marks, numbers) = unicode.split_prefix_where(gap[end..], c => not is_numeral(c))
-  if is_last and numbers.is_empty() { return (gap, "") }
-
-  follows_stop = gap.get(end - 1) is some(byte) and is_stop(Char(byte))
-  kept = if (find_opening(marks, follows_stop) else marks.find_last(' ')) is some(at) {
-    marks[..at].trim_end()
-  } else if numbers.is_empty() {
-    marks
-  } else {
-    without_sign(marks, follows_stop)
+  from_end = match end {
+    :stop(at) | :pause(at) => gap[at..]
+    :name => gap
+    :letter => ""
   }
 
-  cut = end + kept.size
+  // A number after the end is never this sentence's, so only the marks before one are in doubt.
+  (marks, numbers) = unicode.split_prefix_where(from_end, c => not is_numeral(c))
+  is_before_number = not numbers.is_empty()
+  kept = if is_last and not is_before_number {
+    marks
+  } else if end is :stop(_) {
+    kept_after_stop(marks, is_before_number)
+  } else {
+    kept_after_greeting(marks, is_before_number)
+  }
+
+  cut = gap.size - from_end.size + kept.size
   (gap[..cut], gap[cut..])
 }
 
 // Takes what comes before a sentence's first word. A number there with a stop after it has no word
 // in its sentence, and is part of no other.
 pub fn without_lone_numbers(gap: Str) -> Str {
-  var last_end: Size? = none, has_number = false
+  var last_stop: Size? = none, has_number = false
   for (at, c) in unicode.char_indices(gap) {
     if is_numeral(c) {
       has_number = true
     } else if has_number and is_stop(c) and not is_decimal_point(gap, at) {
-      last_end = at + 1
+      last_stop = at
       has_number = false
     }
   }
 
-  if last_end is some(end) { divide(gap, end, is_last: false).1 } else { gap }
+  if last_stop is some(at) { divide(gap, :stop(at), is_last: false).1 } else { gap }
 }

@@ -1,10 +1,17 @@
-// Where a sentence ends.
+// Where a sentence ends: at a stop, after a greeting, or with the letter.
 import unicode
 import ./characters { is_capitalized, is_decimal_point, is_pause, is_stop }
 import ./greetings { begins_address, is_greeting }
 import ./titles
 import ./tokens { Token }
 import ./word { Word }
+
+// What ends a sentence. Every position in this file is that of a mark, in the gap after a word.
+pub type End =
+  | stop(Size)
+  | pause(Size)  // the comma, colon or dash after a greeting
+  | name         // A greeting's only pause is in a number, as in "Dear Evelyn 3,000 thanks".
+  | letter       // The letter runs out, with no mark to end it.
 
 // The first period of "p.m." ends nothing. The second may be the sentence's stop too, and a capital
 // is the only sign of that. But addressing Evelyn never cuts a sentence, even with a capital.
@@ -23,7 +30,6 @@ fn owns_period(last: Word, next: Token) -> Bool {
   }
 }
 
-// Finds the stop that ends a sentence in the gap after `last`.
 fn find_stop(last: Word, next: Token) -> Size? {
   for at, byte in next.gap.bytes {
     if at == 0 and byte == '.' and owns_period(last, next) { continue }
@@ -34,27 +40,26 @@ fn find_stop(last: Word, next: Token) -> Size? {
 }
 
 // This passes over the pauses in "3,000" and "3-legged".
-fn find_end_of_pause(gap: Str) -> Size? {
+fn find_pause(gap: Str) -> Size? {
   for (at, c) in unicode.char_indices(gap) {
-    end = at + c.utf8_size()
-    is_in_number =
-      gap.get(at - 1) is some('0'..='9') and (gap.get(end) is some('0'..='9') or gap[at..] == "-")
-    if is_pause(c) and not is_in_number { return end }
+    is_in_number = gap.get(at - 1) is some('0'..='9')
+      and (gap.get(at + c.utf8_size()) is some('0'..='9') or gap[at..] == "-")
+    if is_pause(c) and not is_in_number { return at }
   }
 
   none
 }
 
-// Finds where a sentence ends in the gap after `last`, if it does. A greeting is a sentence by
-// itself, so that it colors nothing after it.
-pub fn find_end(earlier: [Word], last: Word, next: Token) -> Size? {
-  gap = next.gap
+// Finds what ends a sentence between `last` and `next`, if anything does. `earlier` is the rest of
+// the sentence. A greeting is a sentence by itself, so that it colors nothing after it.
+pub fn find_end(earlier: [Word], last: Word, next: Token) -> End? {
   stop = find_stop(last, next)
-  ends_greeting = is_greeting(earlier, last) and gap.chars.any(is_pause)
-  if ends_greeting and find_end_of_pause(gap[..(stop else gap.size)]) is some(end) { return end }
-  if stop is some(at) { return at + 1 }
-  if next.is_end() { return gap.size }
+  ends_greeting = next.gap.chars.any(is_pause) and is_greeting(earlier, last)
+  if ends_greeting and find_pause(next.gap[..(stop else next.gap.size)]) is some(at) {
+    return :pause(at)
+  }
 
-  // A greeting whose only pause is in a number leaves that number to the next sentence.
-  if ends_greeting { 0 } else { none }
+  if stop is some(at) { return :stop(at) }
+  if next.is_end() { return :letter }
+  if ends_greeting { :name } else { none }
 }
