@@ -35,19 +35,15 @@ spec fn Code.word_as_taken(self, words: [Word], at: Int) -> [u8] {
   word.written
 }
 
-spec fn Code.sentence_as_taken(self, letter: Letter, at: Int) -> [u8] {
-  sentence = letter.sentences.get(at) else return []
-  range_list(0, sentence.words.size).flat_map(position => {
-    letter.gap_before(at, position) + @word_as_taken(sentence.words, position)
-  }) + letter.gap_after(at)
+spec fn Code.sentence_as_taken(self, sentence: Sentence) -> [u8] {
+  range_list(0, sentence.words.size)
+      .flat_map(at => { sentence.gap_before(at) + @word_as_taken(sentence.words, at) })
+    + sentence.closing
 }
 
 // The sentences that have stand-ins, in order, and no others.
 pub spec fn Code.as_taken(self, letter: Letter) -> [u8] {
-  range_list(0, letter.sentences.size)
-    .filter(at => @speaks_in(letter.sentences[at]))
-    .map(at => @sentence_as_taken(letter, at))
-    .join(" ")
+  letter.sentences.filter(each => @speaks_in(each)).map(each => @sentence_as_taken(each)).join(" ")
 }
 
 fn Code.translate(self, word: Word) -> Str? {
@@ -72,18 +68,16 @@ fn Code.gloss_word(self, words: [Word], at: Size) -> Text {
   word.written
 }
 
-fn Code.gloss_sentence(self, letter: Letter, at: Size) -> Text {
-  require at < letter.sentences.size
-  claim result == @sentence_as_taken(letter, at)
+fn Code.gloss_sentence(self, sentence: Sentence) -> Text {
+  claim result == @sentence_as_taken(sentence)
 
-  words = letter.sentences[at].words
   var text = ""
-  for position in 0..words.size {
-    text.add(letter.gap_before(at, position))
-    text.add(@gloss_word(words, position))
+  for at in 0..sentence.words.size {
+    text.add(sentence.gap_before(at))
+    text.add(@gloss_word(sentence.words, at))
   }
 
-  text + letter.gap_after(at)
+  text + sentence.closing
 }
 
 // Spells out the sentences that have stand-ins, with each one's meaning in capitals in its place.
@@ -92,13 +86,12 @@ pub fn Code.gloss(self, letter: Letter) -> Text {
 
   var spelled_out = List<Text>()
   for at, sentence in letter.sentences {
-    invariant spelled_out
-      == range_list(0, at)
-        .filter(done => @speaks_in(letter.sentences[done]))
-        .map(done => @sentence_as_taken(letter, done))
+    invariant spelled_out == letter.sentences[..at]
+      .filter(each => @speaks_in(each))
+      .map(each => @sentence_as_taken(each))
 
     if sentence.words.any(word => @translate(word) is not none) {
-      spelled_out.push(@gloss_sentence(letter, at))
+      spelled_out.push(@gloss_sentence(sentence))
     }
   }
 

@@ -33,7 +33,7 @@ pub spec fn has_kept(before: Keepsakes, after: Keepsakes, mine: Inspection, code
       after.sentence_for(meaning) == sentence
     } else if after.sentence_for(meaning) is some(sentence) {
       any at in 0..mine.page.sentences.size {
-        sentence == mine.page.quote(at)
+        sentence == mine.page.sentences[at].quote()
           and gives_meaning(mine, code, at, meaning)
           and every earlier in 0..at { not gives_meaning(mine, code, earlier, meaning) }
       }
@@ -57,7 +57,7 @@ pub fn Keepsakes.keep(edit self, sent: Delivery) {
         any first in 0..done {
           sent.learned[first].meaning == meaning
             and sent.learned[first].at < sent.inspection.page.sentences.size
-            and sentence == sent.inspection.page.quote(sent.learned[first].at)
+            and sentence == sent.inspection.page.sentences[sent.learned[first].at].quote()
             and every earlier in 0..first { sent.learned[earlier].meaning != meaning }
         }
       } else {
@@ -66,7 +66,7 @@ pub fn Keepsakes.keep(edit self, sent: Delivery) {
     }
 
     if @sentence_for(new.meaning) is none {
-      @sentences[Int(new.meaning)] = sent.inspection.page.quote(new.at)
+      @sentences[Int(new.meaning)] = sent.inspection.page.sentences[new.at].quote()
     }
   }
 }

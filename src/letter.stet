@@ -53,30 +53,21 @@ pub fn Letter.text(self) -> Text {
 }
 
 // The spaces and punctuation before a word, leaving out those that end the previous sentence.
-pub fn Letter.gap_before(self, at: Size, position: Size) -> Str {
-  require at < @sentences.size, position < @sentences[at].words.size
+pub fn Sentence.gap_before(self, at: Size) -> Str {
+  require at < @words.size
 
-  if position == 0 { @sentences[at].opening } else { @sentences[at].words[position].gap }
+  if at == 0 { @opening } else { @words[at].gap }
 }
 
-// The punctuation that ends a sentence.
-pub fn Letter.gap_after(self, at: Size) -> Str {
-  require at < @sentences.size
-
-  @sentences[at].closing
-}
-
-// One sentence by itself, with its own punctuation and numbers.
-pub fn Letter.quote(self, at: Size) -> Text {
-  require at < @sentences.size
-
+// The sentence by itself, with its own punctuation and numbers.
+pub fn Sentence.quote(self) -> Text {
   var text = ""
-  for position, word in @sentences[at].words {
-    text.add(@gap_before(at, position))
+  for at, word in @words {
+    text.add(@gap_before(at))
     text.add(word.written)
   }
 
-  text + @gap_after(at)
+  text + @closing
 }
 
 pub spec fn Sentence.mentions(self, subject: Subject) -> Bool {

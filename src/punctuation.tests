@@ -2,42 +2,7 @@ import ./chaperone { Chaperone }
 import ./letter { Letter }
 import ./originals
 
-fn Letter.sentence_text(self, at: Size) -> Text {
-  words = @sentences[at].words
-  List
-      .filled_by(words.size, position => @gap_before(at, position) + words[position].written)
-      .join("")
-    + @gap_after(at)
-}
-
-test "a sentence keeps its own punctuation" {
-  letter = originals.parse("(One.) \"Two, two!\" Three.Four?")
-  expect List.filled_by(4, at => letter.sentence_text(at))
-    == ["(One.)", "\"Two, two!\"", "Three.", "Four?"]
-}
-
-test "a sentence keeps its own numbers" {
-  first = each("It rains.", "I have 2.", "Come at 3.30!", "(I have 2. )", "Dear Evelyn -")
-  second = each("3 eggs.", "\"1,000 eggs.\"", "2.5 eggs.", "1 000 eggs.", "1st eggs.", "Eggs.")
-  letter = originals.parse("{first} {second}")
-  expect List.filled_by(2, at => letter.sentence_text(at)) == [first, second]
-}
-
-test "a sentence keeps all that comes before its stop, after a period that ends nothing" {
-  first = "Come at {each("9 p.m.", "9 A.M.", "Rev.")}{each(";", "!", " 3;", ", 21/3.", " (1896).")}"
-  second = each("eggs.", "3 eggs.")
-  letter = originals.parse("{first} {second}")
-  expect List.filled_by(letter.sentences.size, at => letter.sentence_text(at)) == [first, second]
-}
-
-test "a sentence that ends at a time keeps both its periods, and no more" {
-  first = each("Come at 9 p.m.", "(Come at 9 A.M.)")
-  second = each("Eggs.", "3 Eggs.", "10 P.M.", "Or at 10 a.m.")
-  letter = originals.parse("{first} {second}")
-  expect List.filled_by(letter.sentences.size, at => letter.sentence_text(at)) == [first, second]
-}
-
-fn Letter.quotes(self) -> List<Text> { List.filled_by(@sentences.size, at => @quote(at)) }
+fn Letter.quotes(self) -> List<Text> { @sentences.map(each => each.quote()) }
 
 // A sentence has the same edges once Aunt Honoria has struck "hen" and "Kisses".
 fn expect_quotes(typed: Str, sentences: [Text]) {
@@ -48,6 +13,28 @@ fn expect_quotes(typed: Str, sentences: [Text]) {
   _ = aunt.inspect(originals.parse("Hen. ".repeat(6)))
   struck = sentences.map(each => each.replace("hen", "███").replace("Kisses", "██████"))
   expect (typed, aunt.strike(letter).quotes()) == (typed, struck)
+}
+
+test "a sentence keeps its own punctuation" {
+  expect_quotes("(One.) \"Two, two!\" Three.Four?", ["(One.)", "\"Two, two!\"", "Three.", "Four?"])
+}
+
+test "a sentence keeps its own numbers" {
+  first = each("It rains.", "I have 2.", "Come at 3.30!", "(I have 2. )", "Dear Evelyn -")
+  second = each("3 eggs.", "\"1,000 eggs.\"", "2.5 eggs.", "1 000 eggs.", "1st eggs.", "Eggs.")
+  expect_quotes("{first} {second}", [first, second])
+}
+
+test "a sentence keeps all that comes before its stop, after a period that ends nothing" {
+  first = "Come at {each("9 p.m.", "9 A.M.", "Rev.")}{each(";", "!", " 3;", ", 21/3.", " (1896).")}"
+  second = each("eggs.", "3 eggs.")
+  expect_quotes("{first} {second}", [first, second])
+}
+
+test "a sentence that ends at a time keeps both its periods, and no more" {
+  first = each("Come at 9 p.m.", "(Come at 9 A.M.)")
+  second = each("Eggs.", "3 Eggs.", "10 P.M.", "Or at 10 a.m.")
+  expect_quotes("{first} {second}", [first, second])
 }
 
 const stopped: List<Text> = [
