@@ -1,4 +1,4 @@
-import ./originals { parse }
+import ./helpers { parse }
 
 fn Chaperone.peruse(edit self, typed: Str) -> Findings { @inspect(parse(typed)).findings }
 

@@ -1,7 +1,7 @@
 import sim
+import ./helpers { parse }
 import ./lexicon { Lexicon }
 import ./noun { Noun }
-import ./originals { parse }
 import ./parser
 
 // Returns what the last of these letters introduces.

@@ -1,5 +1,5 @@
+import ./helpers { parse }
 import ./noun { Noun }
-import ./originals
 
 // Returns the diary's entry for the last of these letters.
 fn entry_after(letters: [Text], lexicon: Lexicon = Lexicon()) -> Text {
@@ -37,14 +37,14 @@ test "she's reassured only on a day when she has used neither the ink nor the fi
   mine = each(additions)
   reply = each(additions)
   var aunt = Chaperone(), diary = Diary()
-  _ = diary.write([aunt.inspect(originals.parse(wearing_out([:hen])))], aunt, Lexicon())
+  _ = diary.write([aunt.inspect(parse(wearing_out([:hen])))], aunt, Lexicon())
 
-  sent = aunt.inspect(originals.parse("A cloud. {mine}"))
-  answered = aunt.inspect(originals.parse("A hymn. {reply}"))
+  sent = aunt.inspect(parse("A cloud. {mine}"))
+  answered = aunt.inspect(parse("A hymn. {reply}"))
   entry = diary.write([sent, answered], aunt, Lexicon()).paragraphs.join(" ")
   expect reassurances.has(entry) == (mine == "" and reply == "")
   expect entry.contains("tongs") == (mine + reply).contains("kiss, kiss")
-  expect not entry.is_empty() and originals.parse(entry).subjects().is_empty()
+  expect not entry.is_empty() and parse(entry).subjects().is_empty()
 }
 
 test "ordering vegetables gets harder, and then impossible" {
@@ -61,7 +61,7 @@ test "every ban is recorded, and never by its name" {
   subject = each(Subject.all)
   entry = entry_after([wearing_out([subject])])
   expect entry.contains(recollections.incident(subject, Lexicon()))
-  expect not originals.parse(entry).subjects().has(subject)
+  expect not parse(entry).subjects().has(subject)
 }
 
 test "a banned word is struck even from a complaint about another" {
@@ -94,7 +94,7 @@ test "a word of mine has an incident, which names no subject and isn't the origi
   expect not entry.contains(recollections.incident(subject, Lexicon()))
   expect not entry.contains(euphemism(subject, Lexicon()))
   expect not entry.contains("x{subject.name}")
-  expect originals.parse("{incident} {euphemism(subject, all_swapped())}").subjects().is_empty()
+  expect parse("{incident} {euphemism(subject, all_swapped())}").subjects().is_empty()
 }
 
 test "no two words share an incident or a euphemism" {

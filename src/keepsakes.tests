@@ -1,4 +1,4 @@
-import ./originals { parse }
+import ./helpers { parse }
 import ./post { Post }
 
 expect Keepsakes().sentences.size == Meaning.all.size

@@ -1,5 +1,7 @@
 // These tests run the real main on a simulated machine.
 import server/scenarios { becomes_true, run_command, start_command }
+import ./helpers { answer }
+import ./narration
 import ./players
 import ./subjects { Subject }
 
@@ -88,12 +90,6 @@ test "the command takes no arguments" with scenarios {
     expect run_command("--help").stdout.contains("usage")
     expect run_command("--chaperone").exit_code == 2
   })
-}
-
-// All that's shown for a typed line, on one line.
-fn answer(edit game: Game, typed: Str) -> Text {
-  screen = respond(edit game, typed) else panic("the game was stopped")
-  screen.lines.join(" ").words().list().join(" ")
 }
 
 test "greeting Evelyn by a pet name spoils no other word" {

@@ -1,4 +1,4 @@
-import ./originals { parse }
+import ./helpers { parse }
 
 fn Post.write(edit self, typed: Str) -> Delivery { @send(parse(typed)) }
 

@@ -1,18 +1,10 @@
 // Evelyn's postscripts, as the screen shows them.
 import sim
 import ./game { Game }
+import ./helpers { printed }
 import ./meanings { Meaning }
 import ./recollections
-import ./screen { Screen }
 import ./subjects { Subject }
-
-// All that's shown for a letter.
-fn shown_for(edit game: Game, typed: Str) -> Text {
-  round = game.play(typed)
-  var screen = Screen()
-  screen.round(round, game)
-  screen.lines.join("\n")
-}
 
 // What's between the quotes of the reply's postscript, if that fits on one line.
 fn quoted_in(shown: Str) -> Text? {
@@ -22,14 +14,14 @@ fn quoted_in(shown: Str) -> Text? {
 
 fn quoted_after(edit game: Game, letters: [Str]) -> Text? {
   for typed in letters[..letters.size - 1] { _ = game.play(typed) }
-  quoted_in(shown_for(edit game, letters[letters.size - 1]))
+  quoted_in(printed(edit game, letters[letters.size - 1]))
 }
 
 test "the reply to a letter that grants a wish ends with a postscript" {
   var game = Game()
-  expect not shown_for(edit game, "You are like a turnip.").contains("P.S.")
+  expect not printed(edit game, "You are like a turnip.").contains("P.S.")
 
-  shown = shown_for(edit game, "How is my turnip?")
+  shown = printed(edit game, "How is my turnip?")
   expect shown.contains("""
     ──
       I remain, in all weathers, your own turnip. Yours, within reason, Evelyn.
@@ -52,7 +44,7 @@ test "it quotes one sentence, in my capitals" {
 test "it quotes the earliest, whichever word grants the wish" {
   var game = Game()
   _ = game.play("You are like a turnip. You are like a muffin.")
-  shown = shown_for(edit game, "How is my muffin?")
+  shown = printed(edit game, "How is my muffin?")
   expect quoted_in(shown) == "You are like a turnip."
   expect shown.contains(" turnip? ")
 }
@@ -73,14 +65,14 @@ test "each wish has the sentence for its first meaning" {
     ("I send you a cloud. I put the muffin next to my heart.", "I miss the cloud."),
     ("All my muffins to my turnip.", "I put the muffin next to my heart."),
   ]
-  for (typed, quoted) in letters { expect quoted_in(shown_for(edit game, typed)) == quoted }
+  for (typed, quoted) in letters { expect quoted_in(printed(edit game, typed)) == quoted }
 }
 
 test "it quotes a word of my own, and the number before it" {
   var game = Game()
   _ = game.swap(["parsnip", "rose"])
   _ = game.play("3 roses remind me of you!")
-  shown = shown_for(edit game, "How is my rose?")
+  shown = printed(edit game, "How is my rose?")
   expect quoted_in(shown) == "3 roses remind me of you!"
   expect shown.contains(" rose?? ")
 }
@@ -88,7 +80,7 @@ test "it quotes a word of my own, and the number before it" {
 // Takes a letter that makes turnip mean DARLING, and checks that it's printed whole.
 fn quoted_from(typed: Str) -> Text? {
   var game = Game()
-  expect shown_for(edit game, typed).contains("\n  {typed}\n")
+  expect printed(edit game, typed).contains("\n  {typed}\n")
   quoted_after(edit game, ["How is my turnip?"])
 }
 
@@ -114,7 +106,7 @@ test "it quotes my sentence, even if the wish is granted by a word that Evelyn o
 test "a long postscript is wrapped, and comes before the notices" {
   var game = Game()
   _ = game.play("You are like a hen that has been left out all night on the steps of the town hall")
-  expect shown_for(edit game, "My hen, my own hen.").contains("""
+  expect printed(edit game, "My hen, my own hen.").contains("""
     Evelyn.
 
       P.S. I have it by heart: "You are like a hen that has been left out all
@@ -144,7 +136,7 @@ test "a word that has been banned since is struck, even by the letter that grant
 test "a word that only the reply gets banned is still in its postscript" {
   var game = Game()
   _ = game.play("You are like a hen.")
-  shown = shown_for(edit game, "My hen, my own hen.")
+  shown = printed(edit game, "My hen, my own hen.")
   expect quoted_in(shown) == "You are like a hen."
   expect game.post.aunt.has_banned(:hen)
 }
@@ -163,7 +155,7 @@ test "a word that I've swapped in since is struck once it's banned, and so is Ev
   _ = game.play("You are like a turnip among roses.")
   _ = game.swap(["hen", "rose"])
   _ = game.swap(["cloud", "have"])
-  expect shown_for(edit game, "Rose. Have. ".repeat(6) + "My turnip!")
+  expect printed(edit game, "Rose. Have. ".repeat(6) + "My turnip!")
     .contains(`P.S. I ████ it by heart: "You are like a turnip among █████."`)
 }
 

@@ -1,16 +1,16 @@
 import ./chaperone { Chaperone }
+import ./helpers { parse }
 import ./letter { Letter }
-import ./originals
 
 fn Letter.quotes(self) -> List<Text> { @sentences.map(each => each.quote()) }
 
 // A sentence has the same edges once Aunt Honoria has struck "hen" and "Kisses".
 fn expect_quotes(typed: Str, sentences: [Text]) {
-  letter = originals.parse(typed)
+  letter = parse(typed)
   expect (typed, letter.quotes()) == (typed, sentences)
 
   var aunt = Chaperone()
-  _ = aunt.inspect(originals.parse("Hen. ".repeat(6)))
+  _ = aunt.inspect(parse("Hen. ".repeat(6)))
   struck = sentences.map(each => each.replace("hen", "███").replace("Kisses", "██████"))
   expect (typed, aunt.strike(letter).quotes()) == (typed, struck)
 }

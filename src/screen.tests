@@ -1,15 +1,14 @@
 // The proofs stop at a Round. These check that the screen shows just what's in one.
 import sim
 import ./chaperone { Chaperone }
+import ./helpers { answer, on_one_line }
 import ./players
-
-fn squeezed(text: Str) -> Text { text.words().list().join(" ") }
 
 // All that's between this heading and the next, on one line.
 fn Screen.section(self, title: Str) -> Text? {
   start = try @lines.find_where(line => line.starts_with("── {title}"))
   rest = @lines[start + 1..]
-  squeezed(rest[..rest.find_where(line => line.starts_with("── ")) else rest.size].join(" "))
+  on_one_line(rest[..rest.find_where(line => line.starts_with("── ")) else rest.size].join(" "))
 }
 
 fn account_of(delivery: Delivery, remark: Text? = none, postscript: Letter? = none) -> Text {
@@ -50,7 +49,7 @@ fn table_of(aunt: Chaperone) -> Text {
     text.add(" ")
   }
 
-  squeezed(text)
+  on_one_line(text)
 }
 
 fn draw_letter() -> Text {
@@ -74,9 +73,9 @@ test "each letter is shown as it was delivered, and each subject as it stands" (
 
     var mine = account_of(round.sent, disappointment(round.sent, game.post))
     if round.granted is some(wish) { mine.add(" {narration.granted(wish)}") }
-    expect screen.section("Your letter") == squeezed(mine)
+    expect screen.section("Your letter") == on_one_line(mine)
     expect screen.section("Evelyn's reply")
-      == round.reply.map(reply => squeezed(account_of(reply, postscript: round.postscript)))
+      == round.reply.map(reply => on_one_line(account_of(reply, postscript: round.postscript)))
 
     if game.ending() is not none { break }
     left = Subject.all.count(subject => game.post.aunt.suspicion_of(subject) < 15)
@@ -124,14 +123,6 @@ fn holding(count: Size) -> Text {
   Subject.all.first_items(count).map(subject => "I held the {subject.name}.").join(" ")
 }
 
-// Sends a letter, and returns all that's shown for it, on one line.
-fn shown_after(edit game: Game, typed: Str) -> Text {
-  round = game.play(typed)
-  var screen = Screen()
-  screen.round(round, game)
-  squeezed(screen.lines.join(" "))
-}
-
 fn code_shown(game: Game) -> Text {
   var screen = Screen()
   screen.code(game.post)
@@ -140,7 +131,7 @@ fn code_shown(game: Game) -> Text {
 
 test "with every subject taken, the screen doesn't ask for a word" {
   var game = Game()
-  shown = shown_after(edit game, holding(24))
+  shown = answer(edit game, holding(24))
   expect shown.ends_with("send: DARLING no word is left for it {warning} Your letter:")
   expect not shown.contains("needs a word")
 
@@ -159,14 +150,14 @@ test "with every subject taken, the screen doesn't ask for a word" {
 test "the warning comes when five subjects are free for six meanings" {
   var game = Game()
   advice = "DARLING needs a word: compare Evelyn to something, or call it dear"
-  expect shown_after(edit game, holding(18)).ends_with("{advice} Your letter:")
-  expect shown_after(edit game, "I held the hassock.").ends_with("{advice} {warning} Your letter:")
+  expect answer(edit game, holding(18)).ends_with("{advice} Your letter:")
+  expect answer(edit game, "I held the hassock.").ends_with("{advice} {warning} Your letter:")
 }
 
 test "a wish can still be granted after the warning" {
   var game = Game()
   for typed in [holding(19), "You are like a hen.", "How is my hen?"] {
-    expect shown_after(edit game, typed).contains(warning)
+    expect answer(edit game, typed).contains(warning)
   }
 
   expect game.courtship.granted == 1
@@ -205,10 +196,11 @@ fn expect_sound_advice(shown: Str, listed: [Meaning], game: Game) {
   }
 }
 
-// Wastes a few subjects on one meaning, gets some banned, or writes anything at all.
+// Wastes a few subjects on one meaning, gets some banned, or writes anything at all. It's never
+// blank, since a blank line isn't a letter.
 fn draw_blunder() -> Text {
   some_subjects = List.filled_by(Sim.below(8), _ => sim.one_of(Subject.all))
-  sim.one_of([
+  "Well. " + sim.one_of([
     some_subjects.map(subject => "I held the {subject.name}.").join(" "),
     some_subjects.first_items(2).map(subject => "{subject.name}. ".repeat(6)).join(""),
     draw_letter(),
@@ -224,7 +216,7 @@ test "in any game, the advice can be followed, and the warning is true and final
   while game.ending() is none {
     is_careful = game.diary.entries.size < careful_rounds or Sim.below(3) == 0
     typed = if is_careful { players.next_letter(game, :careful) } else { draw_blunder() }
-    shown = shown_after(edit game, typed)
+    shown = answer(edit game, typed)
     if was_warned { expect game.courtship.wish() is not none }
 
     is_warned = shown.contains(warning)

@@ -2,7 +2,7 @@
 // code or her numbers.
 import sim
 import ./chaperone { Chaperone, Standing }
-import ./originals
+import ./helpers { parse }
 import ./subjects { Subject }
 
 // The subjects are listed four to a topic.
@@ -107,7 +107,7 @@ test "her suspicion is the model's, after every letter" (one: Subject, other: Su
   var aunt = Chaperone(), model = Model {}
   for _ in 0..12 {
     drafts = List.filled_by(Sim.below(5), _ => draw_draft(favorites))
-    _ = aunt.inspect(originals.parse(drafts.map(draft => draft.text()).join(" ")))
+    _ = aunt.inspect(parse(drafts.map(draft => draft.text()).join(" ")))
     model.read(drafts)
 
     totals = model.totals()

@@ -1,12 +1,12 @@
+import ./helpers { parse }
 import ./noun { Noun }
-import ./originals
 import ./lexicon { Lexicon }
 
 // Returns Evelyn's reply to the last of these letters, as it arrives.
 fn reply_to(letters: [Str], wanted: [Meaning] = []) -> Delivery {
   var post = Post()
-  for typed in letters[..letters.size - 1] { _ = post.send(originals.parse(typed)) }
-  received = post.send(originals.parse(letters[letters.size - 1]))
+  for typed in letters[..letters.size - 1] { _ = post.send(parse(typed)) }
+  received = post.send(parse(letters[letters.size - 1]))
   var evelyn = Sweetheart()
   post.send(evelyn.reply(received, wanted, post))
 }
@@ -48,12 +48,12 @@ test "Evelyn learns nothing from a letter that's burned" {
 test "each line has the one subject that it's given, and nothing improper" {
   meaning = each(Meaning.all)
   for line in phrasebook.welcomes(meaning) + phrasebook.answers(meaning) + phrasebook.small_talk {
-    page = Post().aunt.strike(originals.parse(fill(line, :egg, Lexicon())))
+    page = Post().aunt.strike(parse(fill(line, :egg, Lexicon())))
     expect page.subjects() == [:egg] and page.text() == fill(line, :egg, Lexicon())
   }
 
   for line in phrasebook.on_blots + phrasebook.on_ashes + phrasebook.closings {
-    page = Post().aunt.strike(originals.parse(line))
+    page = Post().aunt.strike(parse(line))
     expect page.subjects().is_empty() and page.text() == line
   }
 }
@@ -85,7 +85,7 @@ test "every offer introduces what it's meant to" {
   for line in phrasebook.offers(meaning) {
     for subject in Subject.all {
       var post = Post()
-      learned = post.send(originals.parse(fill(line, subject, Lexicon()))).learned
+      learned = post.send(parse(fill(line, subject, Lexicon()))).learned
       expect learned.map(new => (new.subject, new.meaning)) == [(subject, meaning)]
     }
   }
@@ -94,7 +94,7 @@ test "every offer introduces what it's meant to" {
 test "small talk introduces nothing" {
   for line in phrasebook.small_talk {
     var post = Post()
-    expect post.send(originals.parse(fill(line, :egg, Lexicon()))).learned.is_empty()
+    expect post.send(parse(fill(line, :egg, Lexicon()))).learned.is_empty()
   }
 }
 
@@ -103,13 +103,12 @@ test "small talk costs just what a bare mention does, whatever lines come with i
   is_repeat = each(false, true)
   openings = (phrasebook.on_blots + phrasebook.on_ashes).join(" ")
   for subject in Subject.all {
-    mention = originals.parse(subject.name)
+    mention = parse(subject.name)
     var post = Post()
     if is_repeat { _ = post.send(mention) }
 
     var bare = copy post
-    talk =
-      originals.parse("{openings} {fill(line, subject, Lexicon())} {phrasebook.closings.join(" ")}")
+    talk = parse("{openings} {fill(line, subject, Lexicon())} {phrasebook.closings.join(" ")}")
     expect post.send(talk).inspection.findings == bare.send(mention).inspection.findings
   }
 }

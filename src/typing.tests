@@ -1,10 +1,10 @@
-import ./originals { sentence_sizes }
+import ./helpers { parse, sentence_sizes }
 import ./subjects { Subject }
 
-expect originals.parse(" a\tb\u{1b}[2J\u{202e} ").text() == "a b[2J"
+expect parse(" a\tb\u{1b}[2J\u{202e} ").text() == "a b[2J"
 
 test "a letter reads as it was written" (typed: Text) {
-  expect originals.parse(typed).text() == legible(typed).trim()
+  expect parse(typed).text() == legible(typed).trim()
 }
 
 // Unicode has nothing beyond these but ideographs, invisible characters and private ones.
@@ -26,13 +26,13 @@ test "no fancy character moves the edge of a word, unless it's a letter in a cir
     plain = unicode.nfkc("{c}")
     is_joined = is_letter(c) or is_combining(c) or (plain.size == 1 and plain[0].is_letter())
     expected: List<Subject> = if is_joined { [] } else { [:hen, :egg] }
-    expect (c, originals.parse("hen{c}egg").subjects()) == (c, expected)
+    expect (c, parse("hen{c}egg").subjects()) == (c, expected)
   }
 }
 
 test "every fraction, power and other numeral is printed as it was typed" {
   for c in fancy_chars() {
-    if unicode.category(c) == :other_number { expect originals.parse("1{c}").text() == "1{c}" }
+    if unicode.category(c) == :other_number { expect parse("1{c}").text() == "1{c}" }
   }
 }
 
@@ -44,22 +44,18 @@ test "no mark cuts a word in two, and only an accent can make it another word" {
   for mark in visible_chars().filter(is_combining) {
     typed = "h{mark}e{mark}{mark}n{mark}"
     expect (mark, sentence_sizes(typed)) == (mark, [1])
-    expect (mark, originals.parse("t{mark}hen é{mark}hen").subjects()) == (mark, [])
-    if unicode.nfc(typed) == typed {
-      expect (mark, originals.parse(typed).subjects()) == (mark, [:hen])
-    }
+    expect (mark, parse("t{mark}hen é{mark}hen").subjects()) == (mark, [])
+    if unicode.nfc(typed) == typed { expect (mark, parse(typed).subjects()) == (mark, [:hen]) }
   }
 }
 
 test "accents, other scripts and marked symbols are kept" {
   typed = each("fiancée", "Việt", "नमस्ते", "שָׁלוֹם", "a ≠ b", "1\u{20e3}")
-  expect originals.parse(each(typed, unicode.nfd(typed))).text() == unicode.nfc(typed)
+  expect parse(each(typed, unicode.nfd(typed))).text() == unicode.nfc(typed)
 }
 
 test "nothing that can be typed comes out as her ink" {
-  expect not originals.parse(visible_chars().map(c => "{c}").join(each("", " ", "a")))
-    .text()
-    .contains("█")
+  expect not parse(visible_chars().map(c => "{c}").join(each("", " ", "a"))).text().contains("█")
 }
 
-expect originals.parse("A ██ hen█").text() == "A ## hen#"
+expect parse("A ██ hen█").text() == "A ## hen#"

@@ -1,12 +1,12 @@
 // The proofs take the word lists and `is_comparison` as given. So the words are written out again
 // here, and each is tried in a letter.
-import ./originals
+import ./helpers { parse }
 import ./meanings { Meaning }
 import ./post { Delivery, Post }
 
 fn sent(typed: Str) -> Delivery {
   var post = Post()
-  post.send(originals.parse(typed))
+  post.send(parse(typed))
 }
 
 // What a letter makes its one subject mean, and what that costs.

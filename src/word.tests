@@ -1,4 +1,4 @@
-import ./originals
+import ./helpers { parse }
 
 test "a subject is found however it's dressed" {
   typed = each(
@@ -12,8 +12,8 @@ test "a subject is found however it's dressed" {
     "tur\u{ad}nip",
     "ｔｕｒｎｉｐ",
   )
-  expect originals.parse(typed).subjects() == [:turnip]
+  expect parse(typed).subjects() == [:turnip]
 }
 
-expect originals.parse("Hence the geese, then a hen.").subjects() == [:goose, :hen]
-expect originals.parse("Kisses").sentences[0].words[0].kind == :improper
+expect parse("Hence the geese, then a hen.").subjects() == [:goose, :hen]
+expect parse("Kisses").sentences[0].words[0].kind == :improper
