@@ -1,5 +1,6 @@
 // What a ban does to the letters that follow it, from the typed line to the printed text.
 import ./game { Game }
+import ./helpers { shown, wearing_out }
 import ./subjects { Subject }
 
 // These are written out, so that they share nothing with the game's own table. Each row has the
@@ -33,14 +34,6 @@ const spellings: List<Text> = [
 
 expect spellings.size == Subject.all.size
 
-fn after_banning(word: Str) -> Game {
-  var game = Game()
-  _ = game.play("{word} ".repeat(6))
-  game
-}
-
-fn shown(take game: Game, typed: Str) -> Text { game.play(typed).sent.inspection.page.text() }
-
 fn blot(word: Str) -> Text { "█".repeat(word.size) }
 
 test "a ban on any form of a word strikes all its forms, and no other subject's" {
@@ -49,18 +42,18 @@ test "a ban on any form of a word strikes all its forms, and no other subject's"
   everything = spellings.join(" ")
   struck = everything.words().map(word => if forms.has(word) { blot(word) } else { "{word}" })
   for form in forms {
-    game = after_banning(form)
-    expect shown(game, everything) == struck.join(" ")
-    expect shown(game, everything.upper_ascii()) == struck.join(" ").upper_ascii()
+    ban = wearing_out([form])
+    expect shown(everything, after: ban) == struck.join(" ")
+    expect shown(everything.upper_ascii(), after: ban) == struck.join(" ").upper_ascii()
   }
 }
 
 test "a word that only resembles a banned one is left alone" {
   row = each(spellings)
-  game = after_banning(row)
+  ban = wearing_out([row])
   for form in row.words() {
     typed = "a{form} {form}y {form}ss {form[1..]} {form}{form}"
-    expect shown(game, typed) == typed
+    expect shown(typed, after: ban) == typed
   }
 }
 
@@ -76,7 +69,7 @@ test "Evelyn writes each plural properly, and it's struck once my letter has got
 
 test "a banned word is struck beside any kind of apostrophe or quote" {
   mark = each("'", "’", "‘", "`", "′", "＇", "\u{2b9}", "\u{2bb}", "\u{2bc}", "\u{2c8}", "\u{2ee}")
-  expect shown(after_banning("hen"), "The hen{mark}s {mark}hens{mark}")
+  expect shown("The hen{mark}s {mark}hens{mark}", after: wearing_out(["hen"]))
     == "The ███{mark}s {mark}████{mark}".replace("＇", "'")
 }
 
@@ -84,24 +77,24 @@ fn lined(text: Str, line: Str) -> Text { text.chars.map(c => "{c}{line}").join("
 
 test "underlining neither hides a banned word, nor finds one in an innocent word" {
   line = each("\u{332}", "\u{333}", "\u{335}", "\u{336}")
-  game = after_banning("hen")
-  expect shown(game, lined("hens", line)) == "████"
-  expect shown(game, "{lined("t", line)}hen") == "then"
+  ban = wearing_out(["hen"])
+  expect shown(lined("hens", line), after: ban) == "████"
+  expect shown("{lined("t", line)}hen", after: ban) == "then"
 }
 
 test "a slash through each letter, or a bar under it, is like underlining" {
-  game = after_banning("hen")
-  expect shown(game, lined("hens", each("\u{337}", "\u{331}"))) == "████"
-  expect shown(game, "t\u{337}hen") == "then"
+  ban = wearing_out(["hen"])
+  expect shown(lined("hens", each("\u{337}", "\u{331}")), after: ban) == "████"
+  expect shown("t\u{337}hen", after: ban) == "then"
 }
 
 test "a symbol neither hides a banned word nor changes a number" {
-  expect shown(after_banning("hen"), "hen™ №hen 1½ eggs") == "███™ №███ 1½ eggs"
+  expect shown("hen™ №hen 1½ eggs", after: wearing_out(["hen"])) == "███™ №███ 1½ eggs"
 }
 
 test "a disguised spelling is another word, to both readers" {
   typed = "An egg, and my {each("h e n", "hén")}."
-  expect shown(after_banning("hen"), typed) == typed
+  expect shown(typed, after: wearing_out(["hen"])) == typed
 
   var game = Game()
   _ = game.play("You are a hen.")

@@ -9,7 +9,7 @@ fn banning(banned: [Subject]) -> Chaperone {
   aunt
 }
 
-fn cost(typed: Str, subject: Subject) -> Int {
+fn suspicion_after(typed: Str, subject: Subject) -> Int {
   var aunt = Chaperone()
   _ = aunt.peruse(typed)
   aunt.suspicion_of(subject)
@@ -29,8 +29,8 @@ expect banning([:hen]).strike(parse("Then the hens, hence.")).text() == "Then th
 expect Chaperone().strike(parse("I love geese.")).text() == "I ████ geese."
 
 test "a word that's repeated costs more than its mentions" {
-  expect cost("A turnip.", :turnip) == 2
-  expect cost("A turnip. More turnips.", :turnip) == 5
+  expect suspicion_after("A turnip.", :turnip) == 2
+  expect suspicion_after("A turnip. More turnips.", :turnip) == 5
 
   var aunt = Chaperone()
   expect not aunt.peruse("A turnip.").charges[0].is_repeated
@@ -49,19 +49,19 @@ test "a word that's used too often is banned, once" {
 }
 
 test "odd company costs more, but only in the same sentence" {
-  expect cost("A turnip and a parsnip.", :turnip) == 2
-  expect cost("A turnip and a curate.", :turnip) == 3
-  expect cost("I put a turnip to my lips.", :turnip) == 4
-  expect cost("You are like a turnip.", :turnip) == 4
-  expect cost("I kissed a turnip.", :turnip) == 5
-  expect cost("My heart is like a turnip.", :turnip) == 6
-  expect cost("Dear Evelyn, I have a turnip. My heart is full.", :turnip) == 2
+  expect suspicion_after("A turnip and a parsnip.", :turnip) == 2
+  expect suspicion_after("A turnip and a curate.", :turnip) == 3
+  expect suspicion_after("I put a turnip to my lips.", :turnip) == 4
+  expect suspicion_after("You are like a turnip.", :turnip) == 4
+  expect suspicion_after("I kissed a turnip.", :turnip) == 5
+  expect suspicion_after("My heart is like a turnip.", :turnip) == 6
+  expect suspicion_after("Dear Evelyn, I have a turnip. My heart is full.", :turnip) == 2
 }
 
 test "housekeeping halves the oddness" {
-  expect cost("My heart is like a boiled turnip.", :turnip) == 4
-  expect cost("I boiled a turnip for the curate.", :turnip) == 3
-  expect cost("I boiled a turnip.", :turnip) == 2
+  expect suspicion_after("My heart is like a boiled turnip.", :turnip) == 4
+  expect suspicion_after("I boiled a turnip for the curate.", :turnip) == 3
+  expect suspicion_after("I boiled a turnip.", :turnip) == 2
 }
 
 test "a banned word's blot is odd company for the next" {

@@ -1,35 +1,28 @@
 import sim
-import ./helpers { parse }
+import ./helpers { parse, round_of, taught }
 import ./lexicon { Lexicon }
 import ./noun { Noun }
 import ./parser
 
-// Returns what the last of these letters introduces.
-fn taught(letters: [Str]) -> List<(Subject, Meaning)> {
-  var code = Code(), learned = List<Lesson>()
-  for typed in letters { learned = code.learn(parse(typed)) }
-  learned.map(stand_in => (stand_in.subject, stand_in.meaning))
-}
-
 expect Code().meanings.size == Subject.all.size
 
 test "a comparison introduces a stand-in" {
-  expect taught(["You are like a turnip."]) == [(:turnip, :darling)]
-  expect taught(["My heart is an umbrella."]) == [(:umbrella, :love)]
-  expect taught(["Your lips remind me of muffins."]) == [(:muffin, :kiss)]
+  expect taught("You are like a turnip.") == [(:turnip, :darling)]
+  expect taught("My heart is an umbrella.") == [(:umbrella, :love)]
+  expect taught("Your lips remind me of muffins.") == [(:muffin, :kiss)]
 }
 
 test "so does context" {
-  expect taught(["Good night, my dear little hassock."]) == [(:hassock, :darling)]
-  expect taught(["I held the kettle all evening."]) == [(:kettle, :embrace)]
-  expect taught(["I hold a spoon to my lips, my sweet."]) == [(:spoon, :kiss)]
+  expect taught("Good night, my dear little hassock.") == [(:hassock, :darling)]
+  expect taught("I held the kettle all evening.") == [(:kettle, :embrace)]
+  expect taught("I hold a spoon to my lips, my sweet.") == [(:spoon, :kiss)]
 }
 
 test "every cue is a word that can get through, and has its own meaning" {
   meaning = each(Meaning.all)
   for cue in meanings.cues(meaning).words() {
     expect parse(cue).sentences[0].words[0].kind == :ordinary
-    expect taught(["Geese, {cue}."]) == [(:goose, meaning)]
+    expect taught("Geese, {cue}.") == [(:goose, meaning)]
   }
 }
 
@@ -41,24 +34,25 @@ test "plain talk introduces nothing" {
     "My heart is full. So is the kettle.",
     "You are like a summer's day.",
   )
-  expect taught([typed]).is_empty()
+  expect taught(typed).is_empty()
 }
 
 test "a sentence introduces one stand-in, and a letter may have several" {
-  expect taught(["My heart is a hen in a puddle. I miss the geese."])
+  expect taught("My heart is a hen in a puddle. I miss the geese.")
     == [(:hen, :love), (:goose, :longing)]
 }
 
 test "a comparison passes on the meaning of a stand-in from an earlier letter or sentence" {
-  expect taught(["My heart is a turnip.", "A parsnip is like a turnip."]) == [(:parsnip, :love)]
-  expect taught(["My heart is a turnip.", "A parsnip and a turnip."]).is_empty()
-  expect taught(["My heart is a turnip. A parsnip is like a turnip."])
+  expect taught("A parsnip is like a turnip.", after: "My heart is a turnip.")
+    == [(:parsnip, :love)]
+  expect taught("A parsnip and a turnip.", after: "My heart is a turnip.").is_empty()
+  expect taught("My heart is a turnip. A parsnip is like a turnip.")
     == [(:turnip, :love), (:parsnip, :love)]
 }
 
 test "a stand-in keeps its first meaning" {
-  expect taught(["My heart is a turnip.", "I put a turnip to my lips."]).is_empty()
-  expect taught(["My heart is a turnip. I put a turnip to my lips."]) == [(:turnip, :love)]
+  expect taught("I put a turnip to my lips.", after: "My heart is a turnip.").is_empty()
+  expect taught("My heart is a turnip. I put a turnip to my lips.") == [(:turnip, :love)]
 }
 
 // There are only a few subjects, so that sentences often share one.
@@ -74,13 +68,11 @@ test "sentences teach the same in one letter as in a letter each" (count: Senten
   sentences = List.filled_by(count, _ => draw_sentence())
   var code = Code(), learned = List<Lesson>()
   for typed in sentences { learned.append(code.learn(parse(typed))) }
-  expect taught([sentences.join(" ")]) == learned.map(new => (new.subject, new.meaning))
+  expect taught(sentences.join(" ")) == learned.map(new => (new.subject, new.meaning))
 }
 
-fn glossed(introduction: Str, typed: Str) -> Text {
-  var code = Code()
-  _ = code.learn(parse(introduction))
-  code.gloss(parse(typed))
+fn glossed(introduction: Str, typed: Str) -> Text? {
+  round_of(typed, after: introduction).sent.gloss
 }
 
 test glossed {
@@ -91,6 +83,13 @@ test glossed {
   "Hen, arms", "a hen, a hens' day"         => "an EMBRACE, an EMBRACES' day"
   "Hen, dusk", "a hen's egg, an egg's hens" => "a TRYST's egg, an egg's TRYSTS"
   "Hen, veil", "(A hen!) An egg. Hens?"     => "(A WEDDING!) WEDDINGS?"
+}
+
+test "a number is glossed only if it's in a sentence with a stand-in" {
+  introduction = "You are like a turnip."
+  expect glossed(introduction, "Dear Evelyn—3 turnips for you!") == "3 DARLINGS for you!"
+  expect glossed(introduction, "My turnip is well...3 hens are not.") == "My DARLING is well..."
+  expect glossed(introduction, "Feb. 14, 1896. How is my turnip?") == "How is my DARLING?"
 }
 
 expect glossed("Loaf, arms", "Plan A: loaves") == "Plan A: EMBRACES"

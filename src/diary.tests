@@ -1,4 +1,4 @@
-import ./helpers { parse }
+import ./helpers { parse, wearing_out }
 import ./noun { Noun }
 
 // Returns the diary's entry for the last of these letters.
@@ -10,10 +10,6 @@ fn entry_after(letters: [Text], lexicon: Lexicon = Lexicon()) -> Text {
   }
 
   text
-}
-
-fn wearing_out(subjects: [Subject]) -> Text {
-  subjects.map(subject => "{subject.name}. ".repeat(7)).join("")
 }
 
 expect moods.size == Subject.all.size / bans_per_mood + 1
@@ -37,7 +33,7 @@ test "she's reassured only on a day when she has used neither the ink nor the fi
   mine = each(additions)
   reply = each(additions)
   var aunt = Chaperone(), diary = Diary()
-  _ = diary.write([aunt.inspect(parse(wearing_out([:hen])))], aunt, Lexicon())
+  _ = diary.write([aunt.inspect(parse(wearing_out(["hen"])))], aunt, Lexicon())
 
   sent = aunt.inspect(parse("A cloud. {mine}"))
   answered = aunt.inspect(parse("A hymn. {reply}"))
@@ -49,23 +45,23 @@ test "she's reassured only on a day when she has used neither the ink nor the fi
 
 test "ordering vegetables gets harder, and then impossible" {
   expect entry_after(["A hen."]).ends_with("Tubb's: turnips, parsnips, cabbages, potatoes.")
-  expect entry_after([wearing_out([:turnip])])
+  expect entry_after([wearing_out(["turnip"])])
     .ends_with("the round ones, parsnips, cabbages, potatoes.")
 
-  entry = entry_after([wearing_out(Topic.vegetables.subjects())])
+  entry = entry_after([wearing_out(Topic.vegetables.subjects().map(each => each.name))])
   expect entry.contains("I can no longer order vegetables at all.")
   expect not entry.contains("To order")
 }
 
 test "every ban is recorded, and never by its name" {
   subject = each(Subject.all)
-  entry = entry_after([wearing_out([subject])])
+  entry = entry_after([wearing_out([subject.name])])
   expect entry.contains(recollections.incident(subject, Lexicon()))
   expect not parse(entry).subjects().has(subject)
 }
 
 test "a banned word is struck even from a complaint about another" {
-  expect entry_after(["A hen and a curate. {wearing_out([:hen])}"])
+  expect entry_after(["A hen and a curate. {wearing_out(["hen"])}"])
     .contains("could have with ████.")
 }
 
@@ -73,7 +69,7 @@ test "a mood is recorded once, and the last when nothing is left" {
   expect entry_after(["A hen."]).starts_with(moods[0])
   expect not entry_after(["A hen.", "A hen."]).contains(moods[0])
 
-  entry = entry_after([wearing_out(Subject.all)])
+  entry = entry_after([wearing_out(Subject.all.map(each => each.name))])
   expect entry.ends_with("\"Oh, Albert.\"")
   expect entry.contains("Nor can I face wet places, or")
   expect not entry.contains("█")
@@ -88,7 +84,7 @@ fn all_swapped() -> Lexicon {
 
 test "a word of mine has an incident, which names no subject and isn't the original's" {
   subject = each(Subject.all)
-  entry = entry_after(["x{subject.name}. ".repeat(7)], all_swapped())
+  entry = entry_after([wearing_out(["x{subject.name}"])], all_swapped())
   incident = recollections.incident(subject, all_swapped())
   expect entry.contains(incident)
   expect not entry.contains(recollections.incident(subject, Lexicon()))
@@ -110,11 +106,11 @@ test "no two words share an incident or a euphemism" {
 }
 
 test "she has new euphemisms for my words" {
-  expect entry_after(["xturnip. ".repeat(7)], all_swapped())
+  expect entry_after([wearing_out(["xturnip"])], all_swapped())
     .ends_with("Tubb's: the newer produce, xparsnips, xcabbages, xpotatos.")
 
-  ruin = Subject.all.map(subject => "x{subject.name}. ".repeat(7)).join("")
-  entry = entry_after([ruin], all_swapped())
+  lexicon = all_swapped()
+  entry = entry_after([wearing_out(Subject.all.map(each => lexicon.singular(each)))], lexicon)
   expect entry.contains("Nor can I face what the wind brings, or")
   expect not entry.contains("█")
 }
@@ -124,11 +120,12 @@ test "an original that's swapped back has its own incident and euphemism" {
   var lexicon = Lexicon()
   lexicon.respell(subject, Noun("rose"))
   lexicon.respell(subject, Noun(subject.name))
-  expect entry_after([wearing_out([subject])], lexicon) == entry_after([wearing_out([subject])])
+  expect entry_after([wearing_out([subject.name])], lexicon)
+    == entry_after([wearing_out([subject.name])])
 }
 
 test "an incident doesn't name my word, even if that's in its wording" {
   var lexicon = Lexicon()
   lexicon.respell(:hen, Noun("window"))
-  expect entry_after(["Windows. ".repeat(7)], lexicon).contains("has one in his ██████, with")
+  expect entry_after([wearing_out(["Windows"])], lexicon).contains("has one in his ██████, with")
 }

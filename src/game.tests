@@ -1,3 +1,4 @@
+import ./helpers { wearing_out }
 import ./meanings { Meaning }
 import ./players { play_out }
 import ./subjects { Subject }
@@ -28,7 +29,7 @@ test "a courtship that stops after the declaration is unfinished" {
 
 test "one letter can ruin everything, and gets no reply" {
   var game = Game()
-  round = game.play(Subject.all.map(subject => "{subject.plural}. ".repeat(7)).join(""))
+  round = game.play(wearing_out(Subject.all.map(subject => subject.plural)))
   expect round.reply is none
   expect game.ending() == :unspoken
 }
@@ -47,7 +48,7 @@ test "a wish is granted only by a stand-in that was introduced earlier, and gets
 
 test "Evelyn replaces a word that the current wish needs, and the diary notices the reply" {
   var game = Game()
-  _ = game.play("You are a hen. " + "Hen! ".repeat(6))
+  _ = game.play("You are a hen. " + wearing_out(["Hen"]))
   round = game.play("Hen?")
   expect round.reply is some(reply)
     and reply.learned.map(new => (new.subject, new.meaning)) == [(:turnip, :darling)]

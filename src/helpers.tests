@@ -1,9 +1,11 @@
 // What the test files share.
 import ./dialogue
-import ./game { Game }
+import ./game { Game, Round }
 import ./letter { Letter }
 import ./lexicon { Lexicon }
+import ./meanings { Meaning }
 import ./parser
+import ./subjects { Subject }
 
 // Reads a letter as a game would in which nothing has been swapped.
 pub fn parse(typed: Str) -> Letter { parser.parse(typed, Lexicon()) }
@@ -11,6 +13,32 @@ pub fn parse(typed: Str) -> Letter { parser.parse(typed, Lexicon()) }
 pub fn sentence_sizes(typed: Str) -> List<Int> {
   parse(typed).sentences.map(each => each.words.size)
 }
+
+// Plays a letter in a new game, as its first or `after` one other. So do the next three.
+pub fn round_of(typed: Str, after: Str? = none) -> Round {
+  var game = Game()
+  if after is some(earlier) { _ = game.play(earlier) }
+  game.play(typed)
+}
+
+// The letter as it leaves Aunt Honoria's hands.
+pub fn shown(typed: Str, after: Str? = none) -> Text {
+  round_of(typed, after).sent.inspection.page.text()
+}
+
+// The stand-ins that the letter introduces.
+pub fn taught(typed: Str, after: Str? = none) -> List<(Subject, Meaning)> {
+  round_of(typed, after).sent.learned.map(new => (new.subject, new.meaning))
+}
+
+// The suspicion that the letter itself earns.
+pub fn cost(typed: Str) -> Int {
+  round_of(typed).sent.inspection.findings.charges.sum(charge => charge.points)
+}
+
+// A letter that gets each of these words banned. The first mention costs 2 points and each repeat
+// 3, so it takes six to reach 15.
+pub fn wearing_out(words: [Str]) -> Text { words.map(word => "{word}. ".repeat(6)).join("") }
 
 // All that's printed for a typed line.
 pub fn printed(edit game: Game, typed: Str) -> Text {

@@ -1,4 +1,4 @@
-import ./helpers { parse }
+import ./helpers { parse, wearing_out }
 
 fn Post.write(edit self, typed: Str) -> Delivery { @send(parse(typed)) }
 
@@ -18,18 +18,6 @@ test "a number is glossed with its own sentence" {
   expect post.write("It rains. 3 eggs for you. 12 men came.").gloss == "3 KISSES for you."
 }
 
-fn glossed(typed: Str) -> Text? {
-  var post = Post()
-  _ = post.write("You are like a turnip.")
-  post.write(typed).gloss
-}
-
-test glossed {
-  "Dear Evelyn—3 turnips for you!"      => "3 DARLINGS for you!"
-  "My turnip is well...3 hens are not." => "My DARLING is well..."
-  "Feb. 14, 1896. How is my turnip?"    => "How is my DARLING?"
-}
-
 test "the letter that gets a stand-in banned is the last that it speaks in" {
   var post = Post()
   _ = post.write("I hugged a loaf.")
@@ -43,7 +31,7 @@ test "the letter that gets a stand-in banned is the last that it speaks in" {
 
 test "an introduction that doesn't get through teaches nothing" {
   var post = Post()
-  _ = post.write("Hens. ".repeat(7))
+  _ = post.write(wearing_out(["Hens"]))
   typed = each(
     "My heart is a hen.",
     "My love, you are a turnip.",

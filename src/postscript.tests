@@ -1,7 +1,7 @@
 // Evelyn's postscripts, as the screen shows them.
 import sim
 import ./game { Game }
-import ./helpers { printed }
+import ./helpers { printed, wearing_out }
 import ./meanings { Meaning }
 import ./recollections
 import ./subjects { Subject }
@@ -99,7 +99,7 @@ test quoted_from {
 
 test "it quotes my sentence, even if the wish is granted by a word that Evelyn offered" {
   var game = Game()
-  letters: [Str] = ["You are a hen. " + "Hen! ".repeat(6), "Hen?", "My turnip!"]
+  letters: [Str] = ["You are a hen. " + wearing_out(["Hen"]), "Hen?", "My turnip!"]
   expect quoted_after(edit game, letters) == "You are a ███."
 }
 
@@ -121,7 +121,7 @@ test "a long postscript is wrapped, and comes before the notices" {
 test "with no reply, there's no postscript" {
   var game = Game()
   _ = game.play("You are like a turnip.")
-  round = game.play(Subject.all.map(subject => "{subject.plural}. ".repeat(7)).join(""))
+  round = game.play(wearing_out(Subject.all.map(subject => subject.plural)))
   expect round.granted == :pet_name and round.reply is none and round.postscript is none
 }
 
@@ -145,7 +145,7 @@ test "a word that I've swapped out isn't struck for the one that took its place"
   var game = Game()
   _ = game.play("You are like a boiled turnip, or a parsnip.")
   _ = game.swap(["parsnip", "rose"])
-  expect quoted_after(edit game, ["Rose. ".repeat(6) + "My turnip!"])
+  expect quoted_after(edit game, [wearing_out(["Rose"]) + "My turnip!"])
     == "You are like a boiled turnip, or a parsnip."
   expect game.post.aunt.has_banned(:parsnip)
 }
@@ -155,7 +155,7 @@ test "a word that I've swapped in since is struck once it's banned, and so is Ev
   _ = game.play("You are like a turnip among roses.")
   _ = game.swap(["hen", "rose"])
   _ = game.swap(["cloud", "have"])
-  expect printed(edit game, "Rose. Have. ".repeat(6) + "My turnip!")
+  expect printed(edit game, wearing_out(["Rose", "Have"]) + "My turnip!")
     .contains(`P.S. I ████ it by heart: "You are like a turnip among █████."`)
 }
 

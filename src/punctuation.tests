@@ -1,5 +1,5 @@
 import ./chaperone { Chaperone }
-import ./helpers { parse }
+import ./helpers { parse, wearing_out }
 import ./letter { Letter }
 
 fn Letter.quotes(self) -> List<Text> { @sentences.map(each => each.quote()) }
@@ -10,7 +10,7 @@ fn expect_quotes(typed: Str, sentences: [Text]) {
   expect (typed, letter.quotes()) == (typed, sentences)
 
   var aunt = Chaperone()
-  _ = aunt.inspect(parse("Hen. ".repeat(6)))
+  _ = aunt.inspect(parse(wearing_out(["Hen"])))
   struck = sentences.map(each => each.replace("hen", "███").replace("Kisses", "██████"))
   expect (typed, aunt.strike(letter).quotes()) == (typed, struck)
 }

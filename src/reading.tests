@@ -2,30 +2,15 @@
 import sim
 import ./chaperone { Findings }
 import ./code { Lesson }
-import ./game { Game, Round }
+import ./game { Game }
+import ./helpers { cost, round_of, shown, taught, wearing_out }
 import ./meanings { Meaning }
 import ./subjects { Subject }
 
-fn first_round(typed: Str) -> Round {
-  var game = Game()
-  game.play(typed)
-}
-
-fn taught(typed: Str) -> List<(Subject, Meaning)> {
-  first_round(typed).sent.learned.map(new => (new.subject, new.meaning))
-}
-
-fn shown(typed: Str) -> Text { first_round(typed).sent.inspection.page.text() }
-
 // The day's entry, which is on Evelyn's reply too.
 fn diary_on(typed: Str) -> Text {
-  entry = first_round(typed).entry else panic("the letter was returned")
+  entry = round_of(typed).entry else panic("the letter was returned")
   entry.paragraphs.join(" ")
-}
-
-// The suspicion that the letter itself earns.
-fn cost(typed: Str) -> Int {
-  first_round(typed).sent.inspection.findings.charges.sum(charge => charge.points)
 }
 
 // Evelyn and Aunt Honoria both have to see a hint, and a blot, on the far side of `middle`.
@@ -127,7 +112,7 @@ test "one other word, anywhere before the name, makes it no greeting" (count: Wo
   var words = draw_greeting_words(count)
   words.insert(Sim.below(words.size + 1), sim.one_of<Text>(["you", "good", "I", "but"]))
   typed = "{words.join(" ")} Evelyn{sim.one_of(pauses)}a hen."
-  expect first_round(typed).sent.inspection.page.sentences.size == 1
+  expect round_of(typed).sent.inspection.page.sentences.size == 1
 }
 
 // A game in which the subject may be a word of mine, may have any meaning, and may be banned.
@@ -140,7 +125,7 @@ fn draw_game(subject: Subject) -> Game {
     _ = game.play("{word} {meanings.cues(sim.one_of(Meaning.all))}")
   }
 
-  if Sim.below(3) == 0 { _ = game.play("{word}. ".repeat(6)) }
+  if Sim.below(3) == 0 { _ = game.play(wearing_out([word])) }
   game
 }
 
@@ -182,7 +167,7 @@ test "no other subject before a pause cuts a sentence" {
     "Dear turnip's",
     "Dear Miss Turnip",
   ] {
-    page = first_round("{opening}{pause}a hen.").sent.inspection.page
+    page = round_of("{opening}{pause}a hen.").sent.inspection.page
     expect (opening, page.sentences.size) == (opening, 1)
   }
 }
@@ -440,8 +425,7 @@ test "calling somebody Miss changes nothing for either reader" (count: WordCount
   titled = "{before} with Miss{space}{name} and a hen."
   untitled = "{before} with {name} and a hen."
   expect taught(titled) == taught(untitled)
-  expect first_round(titled).sent.inspection.findings
-    == first_round(untitled).sent.inspection.findings
+  expect round_of(titled).sent.inspection.findings == round_of(untitled).sent.inspection.findings
 }
 
 test "any other \"miss\" is the verb" {
@@ -454,7 +438,7 @@ test "any other \"miss\" is the verb" {
 test "an improper verb doesn't get by in the past, or with -ing" {
   typed = "I caressed the turnip, adoring you, and we are eloping and marrying."
   expect shown(typed) == "I ████████ the turnip, ███████ you, and we are ███████ and ████████."
-  expect first_round(typed).sent.inspection.verdict == :burned
+  expect round_of(typed).sent.inspection.verdict == :burned
 
   expect shown("I DESIRED the hen.") == "I ███████ the hen."
   expect shown("I am caressing the dear hen.") == "I am █████████ the dear hen."

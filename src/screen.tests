@@ -1,7 +1,7 @@
 // The proofs stop at a Round. These check that the screen shows just what's in one.
 import sim
 import ./chaperone { Chaperone }
-import ./helpers { answer, on_one_line }
+import ./helpers { answer, on_one_line, wearing_out }
 import ./players
 
 // All that's between this heading and the next, on one line.
@@ -202,7 +202,7 @@ fn draw_blunder() -> Text {
   some_subjects = List.filled_by(Sim.below(8), _ => sim.one_of(Subject.all))
   "Well. " + sim.one_of([
     some_subjects.map(subject => "I held the {subject.name}.").join(" "),
-    some_subjects.first_items(2).map(subject => "{subject.name}. ".repeat(6)).join(""),
+    wearing_out(some_subjects.first_items(2).map(subject => subject.name)),
     draw_letter(),
   ])
 }

@@ -1,4 +1,5 @@
 import ./game { Game }
+import ./helpers { wearing_out }
 import ./parser
 
 // Tries a swap, and checks that it changes nothing if it's refused.
@@ -96,7 +97,7 @@ test "no English word that I can swap in makes a contraction count as a mention"
 
 test "it's too late for a subject that's marked, or banned" {
   var game = Game()
-  _ = game.play(each("I boiled a parsnip.", "Parsnip. ".repeat(6)))
+  _ = game.play(each("I boiled a parsnip.", wearing_out(["Parsnip"])))
   expect refusal_of(edit game, "parsnip {each("kiss", "egg", "rose")}") == :too_late
 }
 

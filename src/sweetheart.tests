@@ -1,4 +1,4 @@
-import ./helpers { parse }
+import ./helpers { parse, wearing_out }
 import ./noun { Noun }
 import ./lexicon { Lexicon }
 
@@ -34,7 +34,7 @@ test "a word that was never introduced is taken at face value" {
 }
 
 test "a word that has just been banned is struck from the reply" {
-  reply = reply_to(["You are a turnip.", "Turnip! ".repeat(5)])
+  reply = reply_to(["You are a turnip.", wearing_out(["Turnip"])])
   expect reply.inspection.page.text().contains("your own ██████.")
   expect reply.said.is_empty()
 }
@@ -59,7 +59,7 @@ test "each line has the one subject that it's given, and nothing improper" {
 }
 
 test "Evelyn offers a new word for a wanted meaning, once the old one's ban is known" {
-  ban = "Turnip! ".repeat(7)
+  ban = wearing_out(["Turnip"])
   expect reply_to(["You are a turnip.", ban], [:darling]).learned.is_empty()
   expect reply_to(["You are a turnip.", ban, "Turnip?"], [:kiss]).learned.is_empty()
   expect reply_to(["You are a turnip.", ban, "Turnip?"], [:kiss, :darling]).learned
@@ -70,13 +70,13 @@ test "Evelyn offers a new word for a wanted meaning, once the old one's ban is k
 test "Evelyn doesn't offer a word that already means something else" {
   others = Subject.all.filter(subject => subject != :turnip)
   taken = others.map(subject => "I held {subject.plural}.").join(" ")
-  reply = reply_to(["You are a turnip. {taken}", "Turnip! ".repeat(7), "Turnip?"], [:darling])
+  reply = reply_to(["You are a turnip. {taken}", wearing_out(["Turnip"]), "Turnip?"], [:darling])
   expect reply.inspection.page.text().contains("I have little to report about umbrellas")
 }
 
 test "Evelyn finds the last subject that's left, even though it's a stand-in" {
   others = Subject.all.filter(subject => subject != :turnip)
-  ruin = others.map(subject => "{subject.plural}. ".repeat(6)).join("")
+  ruin = wearing_out(others.map(subject => subject.plural))
   expect reply_to(["I held a turnip.", ruin, "Hens."]).inspection.page.subjects() == [:turnip]
 }
 
@@ -148,7 +148,7 @@ test "where no other line will do, my word counts as a mention, and is struck on
   var post = Post(), evelyn = Sweetheart()
   post.respell(:hen, Noun("have"))  // It's in both of the welcomes for LOVE.
   if is_banned {
-    _ = post.send(parser.parse("Have. ".repeat(6), post.lexicon))
+    _ = post.send(parser.parse(wearing_out(["Have"]), post.lexicon))
   }
 
   received = post.send(parser.parse("My heart is a turnip.", post.lexicon))

@@ -1,21 +1,15 @@
 // The proofs take the word lists and `is_comparison` as given. So the words are written out again
 // here, and each is tried in a letter.
-import ./helpers { parse }
+import ./helpers { round_of, shown }
 import ./meanings { Meaning }
-import ./post { Delivery, Post }
-
-fn sent(typed: Str) -> Delivery {
-  var post = Post()
-  post.send(parse(typed))
-}
 
 // What a letter makes its one subject mean, and what that costs.
 fn effect(typed: Str) -> (Meaning?, Int) {
-  delivery = sent(typed)
+  delivery = round_of(typed).sent
   (delivery.learned.first()?.meaning, delivery.inspection.findings.charges[0].points)
 }
 
-fn is_struck(word: Str) -> Bool { sent(word).inspection.page.text() == "█".repeat(word.size) }
+fn is_struck(word: Str) -> Bool { shown(word) == "█".repeat(word.size) }
 
 test "no meaning can be written outright" {
   meaning = each(Meaning.all)
@@ -47,8 +41,8 @@ test "an improper verb is struck in every form, and counts once toward a burning
   for form in forms_of(each(improper_verbs)) {
     for written in [form, form.upper_ascii()] {
       expect (written, is_struck(written)) == (written, true)
-      expect sent("Hens. Passion, {written}.").inspection.verdict == :passed
-      expect sent("Hens. Passion, passion, {written}.").inspection.verdict == :burned
+      expect round_of("Hens. Passion, {written}.").sent.inspection.verdict == :passed
+      expect round_of("Hens. Passion, passion, {written}.").sent.inspection.verdict == :burned
     }
   }
 }
@@ -58,7 +52,7 @@ test "other words from the same roots are proper" {
     lovely lovable lovingly kissable embraceable caressingly adorable adoration adorer adoringly
     desirable desirous unmarried remarry elopement
     """
-  for word in words.words() { expect sent(word).inspection.page.text() == word }
+  for word in words.words() { expect shown(word) == word }
 }
 
 table hints(meaning: Meaning, is_warm: Bool) -> Str {
