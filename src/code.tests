@@ -1,5 +1,6 @@
 import sim
-import ./helpers { parse, round_of, taught }
+import ./game { Game }
+import ./helpers { answer, parse, round_of, taught }
 import ./lexicon { Lexicon }
 import ./noun { Noun }
 import ./parser
@@ -113,4 +114,12 @@ test "a respelled subject is read in its own singular and plurals" {
   _ = code.learn(parser.parse("I held a mouse.", lexicon))
   expect code.gloss(parser.parse("A Mouse, MICE, mouses, a hen.", lexicon))
     == "An EMBRACE, EMBRACES, EMBRACES, a hen."
+}
+
+test "a letter can go on to a second introduction, though its first doesn't speak yet" {
+  var game = Game()
+  shown = answer(edit game, "You are like a turnip. My turnip, I put the spoon to my lips.")
+  expect game.post.code.meaning_of(:spoon) == :kiss and game.courtship.granted == 0
+  expect shown.contains(`to my lips. * Between you two, "turnip" now means DARLING.`)
+  expect shown.contains(`"spoon" now means KISS.`)
 }

@@ -3,8 +3,9 @@ import sim
 import ./chaperone { Findings }
 import ./code { Lesson }
 import ./game { Game }
-import ./helpers { cost, round_of, shown, taught, wearing_out }
+import ./helpers { answer, cost, round_of, shown, taught, wearing_out }
 import ./meanings { Meaning }
+import ./narration
 import ./subjects { Subject }
 
 // The day's entry, which is on Evelyn's reply too.
@@ -444,4 +445,14 @@ test "an improper verb doesn't get by in the past, or with -ing" {
   expect shown("I am caressing the dear hen.") == "I am █████████ the dear hen."
   expect taught(each("I DESIRED the hen.", "I am caressing the dear hen.")).is_empty()
   expect shown("The adorable hen is well.") == "The adorable hen is well."
+}
+
+test "greeting Evelyn by a pet name spoils no other word" {
+  var game = Game()
+  _ = game.play("You are like a turnip.")
+  shown = answer(edit game, "Dear turnip, the hens are well.")
+  expect game.post.code.meaning_of(:hen) is none
+  expect shown.contains("That is: Dear DARLING, {narration.granted(:pet_name)}")
+  expect shown.cut_text("Evelyn's reply").1 is some(reply) and reply.contains(`bans "turnip".`)
+  expect shown.contains("goose hen egg")
 }
