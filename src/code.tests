@@ -51,6 +51,14 @@ test "a comparison passes on the meaning of a stand-in from an earlier letter or
     == [(:turnip, :love), (:parsnip, :love)]
 }
 
+test "a sentence builds on what the letter's earlier ones introduced, and on nothing else" {
+  expect taught("I miss the cloud. Your cloud is like a puddle.")
+    == [(:cloud, :longing), (:puddle, :longing)]
+  expect taught("I miss the cloud. I held the cloud.") == [(:cloud, :longing)]
+  expect taught("I kissed the dear turnip. My turnip, I put the spoon to my lips.")
+    == [(:turnip, :kiss)]
+}
+
 test "a stand-in keeps its first meaning" {
   expect taught("I put a turnip to my lips.", after: "My heart is a turnip.").is_empty()
   expect taught("My heart is a turnip. I put a turnip to my lips.") == [(:turnip, :love)]

@@ -36,6 +36,12 @@ pub fn cost(typed: Str) -> Int {
   round_of(typed).sent.inspection.findings.charges.sum(charge => charge.points)
 }
 
+// The day's entry, which is on Evelyn's reply too.
+pub fn diary_on(typed: Str) -> Text {
+  entry = round_of(typed).entry else panic("the letter was returned")
+  entry.paragraphs.join(" ")
+}
+
 // A letter that gets each of these words banned. The first mention costs 2 points and each repeat
 // 3, so it takes six to reach 15.
 pub fn wearing_out(words: [Str]) -> Text { words.map(word => "{word}. ".repeat(6)).join("") }

@@ -1,4 +1,4 @@
-import ./helpers { parse, sentence_sizes }
+import ./helpers { cost, parse, sentence_sizes, shown, taught }
 import ./subjects { Subject }
 
 expect parse(" a\tb\u{1b}[2J\u{202e} ").text() == "a b[2J"
@@ -59,3 +59,10 @@ test "nothing that can be typed comes out as her ink" {
 }
 
 expect parse("A ██ hen█").text() == "A ## hen#"
+
+test "two letters that leave her hands looking the same are read and judged the same" {
+  struck = "I kiss you and put the spoon to my lips."
+  forged = shown(struck)
+  expect shown(forged) != shown(struck)
+    or (taught(forged), cost(forged)) == (taught(struck), cost(struck))
+}

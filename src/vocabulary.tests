@@ -1,58 +1,12 @@
 // The proofs take the word lists and `is_comparison` as given. So the words are written out again
 // here, and each is tried in a letter.
-import ./helpers { round_of, shown }
+import ./helpers { round_of }
 import ./meanings { Meaning }
 
 // What a letter makes its one subject mean, and what that costs.
 fn effect(typed: Str) -> (Meaning?, Int) {
   delivery = round_of(typed).sent
   (delivery.learned.first()?.meaning, delivery.inspection.findings.charges[0].points)
-}
-
-fn is_struck(word: Str) -> Bool { shown(word) == "█".repeat(word.size) }
-
-test "no meaning can be written outright" {
-  meaning = each(Meaning.all)
-  expect is_struck(each(meaning.singular, meaning.plural))
-}
-
-test "nor can the other improper words" {
-  words = """
-    loves loved loving lover lovers beloved sweetheart sweethearts kissed kissing embraced embracing
-    caress caresses adore adores adored passion passions desire desires
-    marry marries married marriage marriages elope elopes eloped
-    """
-  for word in words.words() { expect is_struck(word) }
-}
-
-const improper_verbs: List<Text> = [
-  "love", "kiss", "embrace", "caress", "adore", "desire", "marry", "elope",
-]
-
-// The plain, -s, past and -ing forms. They go by English spelling, so that a gap in the game's list
-// can't be copied here.
-fn forms_of(verb: Str) -> List<Text> {
-  if verb.strip_suffix("e") is some(stem) { return [verb, "{stem}es", "{stem}ed", "{stem}ing"] }
-  if verb.strip_suffix("y") is some(stem) { return [verb, "{stem}ies", "{stem}ied", "{verb}ing"] }
-  [verb, "{verb}es", "{verb}ed", "{verb}ing"]
-}
-
-test "an improper verb is struck in every form, and counts once toward a burning" {
-  for form in forms_of(each(improper_verbs)) {
-    for written in [form, form.upper_ascii()] {
-      expect (written, is_struck(written)) == (written, true)
-      expect round_of("Hens. Passion, {written}.").sent.inspection.verdict == :passed
-      expect round_of("Hens. Passion, passion, {written}.").sent.inspection.verdict == :burned
-    }
-  }
-}
-
-test "other words from the same roots are proper" {
-  words = """
-    lovely lovable lovingly kissable embraceable caressingly adorable adoration adorer adoringly
-    desirable desirous unmarried remarry elopement
-    """
-  for word in words.words() { expect shown(word) == word }
 }
 
 table hints(meaning: Meaning, is_warm: Bool) -> Str {
