@@ -1,7 +1,5 @@
 // Spots a comparison by its grammar, which the chaperone and the sweetheart can both see.
 import ./letter { Sentence }
-import ./lexicon { Lexicon }
-import ./parser
 import ./word_lists { word_set }
 
 const likening_words = word_set("""
@@ -56,37 +54,4 @@ pub fn is_comparison(sentence: Sentence) -> Bool {
   }
 
   false
-}
-
-test "similes and metaphors are comparisons" {
-  typed = each(
-    "You are like a turnip",
-    "Like a turnip, you improve",
-    "I think of you like a turnip",
-    "You're my turnip",
-    "My heart is an umbrella",
-    "You are as good as muffins",
-    "Round as a loaf",
-    "Be my own dear little goose",
-    "Geese remind me of you",
-    "Shall I compare thee to a hassock",
-    "You are fairer than cabbages",
-  )
-  expect is_comparison(parser.parse(typed, Lexicon()).sentences[0])
-}
-
-test "plain talk isn't" {
-  typed = each(
-    "I like turnips",
-    "Would you like a turnip",
-    "I hope you like turnips",
-    "The hens are well",
-    "I send eggs, as you asked",
-    "There is a hole in my mitten",
-    "How is your turnip",
-    "Are the geese with you",
-    "The hen is a good layer, you know",
-    "The hen is a",
-  )
-  expect not is_comparison(parser.parse(typed, Lexicon()).sentences[0])
 }

@@ -36,6 +36,12 @@ pub fn cost(typed: Str) -> Int {
   round_of(typed).sent.inspection.findings.charges.sum(charge => charge.points)
 }
 
+// What a letter makes its one subject mean, and what that costs.
+pub fn effect(typed: Str) -> (Meaning?, Int) {
+  delivery = round_of(typed).sent
+  (delivery.learned.first()?.meaning, delivery.inspection.findings.charges[0].points)
+}
+
 // The day's entry, which is on Evelyn's reply too.
 pub fn diary_on(typed: Str) -> Text {
   entry = round_of(typed).entry else panic("the letter was returned")

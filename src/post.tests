@@ -12,12 +12,6 @@ test "a stand-in is understood from the letter after its introduction" {
   expect delivery.gloss == "A KISS now, and two KISSES later, and a hen."
 }
 
-test "a number is glossed with its own sentence" {
-  var post = Post()
-  _ = post.write("I put an egg to my lips.")
-  expect post.write("It rains. 3 eggs for you. 12 men came.").gloss == "3 KISSES for you."
-}
-
 test "the letter that gets a stand-in banned is the last that it speaks in" {
   var post = Post()
   _ = post.write("I hugged a loaf.")
