@@ -1,3 +1,4 @@
+import ./game { Game }
 import ./helpers { parse, wearing_out }
 import ./noun { Noun }
 
@@ -128,4 +129,15 @@ test "an incident doesn't name my word, even if that's in its wording" {
   var lexicon = Lexicon()
   lexicon.respell(:hen, Noun("window"))
   expect entry_after([wearing_out(["Windows"])], lexicon).contains("has one in his ██████, with")
+}
+
+test "the diary runs from Monday to Saturday, and a returned letter takes no day" {
+  var game = Game()
+  letters: [Str] = [
+    "A turnip.", "An umbrella.", "A scarf.", "A kettle.", "A hymn.", "A hen.", "How do you do?",
+    "A button.",
+  ]
+  written = letters.map(typed => game.play(typed).entry.map(entry => copy entry.day))
+  expect written
+    == ["Monday", "Tuesday", "Wednesday", "Thursday", "Friday", "Saturday", none, "Monday"]
 }

@@ -1,5 +1,5 @@
 // The "That is:" text. Which marks and numbers a sentence has is tested in punctuation.tests.
-import ./helpers { round_of }
+import ./helpers { round_of, shown }
 import ./lexicon { Lexicon }
 import ./noun { Noun }
 import ./parser
@@ -26,6 +26,12 @@ test "a number is glossed only if it's in a sentence with a stand-in" {
   expect glossed(introduction, "Dear Evelyn—3 turnips for you!") == "3 DARLINGS for you!"
   expect glossed(introduction, "My turnip is well...3 hens are not.") == "My DARLING is well..."
   expect glossed(introduction, "Feb. 14, 1896. How is my turnip?") == "How is my DARLING?"
+}
+
+test "a heart after the last stop is a number that stands alone" {
+  typed = "How is my turnip? <3"
+  expect shown(typed, after: "You are like a turnip.") == typed
+  expect glossed("You are like a turnip.", typed) == "How is my DARLING?"
 }
 
 expect glossed("Loaf, arms", "Plan A: loaves") == "Plan A: EMBRACES"

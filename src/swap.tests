@@ -170,6 +170,21 @@ test "a plural is guessed, and can be put right" {
   expect answer(edit game, "swap egg duck").contains("I have little to report about eggs")
 }
 
+test "a plural that's the same as its singular is taken for the singular" {
+  var game = Game()
+  for typed in ["/swap hen sheep sheep", "I held the sheep."] { _ = answer(edit game, typed) }
+  expect answer(edit game, "I send you two sheep.").contains("That is: I send you two EMBRACE.")
+}
+
+test "a word's first letter decides its article" {
+  var game = Game()
+  _ = answer(edit game, "/swap hen unicorn")
+  reply = game.play("You are like a unicorn.").reply else panic("Evelyn didn't reply")
+  expect reply.inspection.page.text()
+    .starts_with("I have been called many things, but never an unicorn.")
+  expect reply.gloss is some(gloss) and gloss.ends_with("but never a DARLING.")
+}
+
 test "a word of mine is banned and struck, and its relative's suspicion passes to a new word" {
   var game = Game()
   _ = answer(edit game, "/swap hen mouse mice")

@@ -1,7 +1,7 @@
 // "a.m." and "p.m.". word.stet finds their letters, and sentence_ends.stet judges their periods.
 import sim
 import ./edges { WordCount, draw_capitals, expect_one_sentence, expect_sentence_ends, pauses }
-import ./helpers { cost, diary_on, shown, taught }
+import ./helpers { cost, diary_on, round_of, shown, taught }
 
 test "the time of day neither spoils an introduction nor hides a blot" {
   expect taught("Meet me at 9 p.m. with the umbrella.") == [(:umbrella, :tryst)]
@@ -87,4 +87,26 @@ test "a time is no more of a comparison than \"o'clock\" is" {
       expect (typed, taught(typed), cost(typed)) == (typed, taught(plain), cost(plain))
     }
   }
+}
+
+test "a date after a time stands alone" {
+  typed = "Meet my turnip at 9 p.m., 14/2/1896."
+  expect shown(typed, after: "You are like a turnip.") == typed
+  expect round_of(typed, after: "You are like a turnip.").sent.gloss == "Meet my DARLING at 9 p.m.,"
+}
+
+test "a pet name after a time is no address, so its capital cuts the sentence" {
+  introduction = "You are like a turnip."
+  cut = "Meet me at 9 p.m., Dear turnip, with the umbrella."
+  expect taught(cut, after: introduction).is_empty()
+  expect round_of(cut, after: introduction).sent.gloss == "Dear DARLING,"
+
+  whole = "Meet me at 9 p.m., dear turnip, with the umbrella."
+  expect taught(whole, after: introduction) == [(:umbrella, :tryst)]
+  expect round_of(whole, after: introduction).sent.gloss
+    == "Meet me at 9 p.m., dear DARLING, with the umbrella."
+}
+
+test "without its periods, \"am\" is no time, and can make a comparison" {
+  expect taught("At 6 am the hens woke me, and I thought of you.") == [(:hen, :darling)]
 }

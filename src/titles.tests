@@ -1,6 +1,7 @@
 import sim
 import ./edges { WordCount, draw_capitals, expect_one_sentence, expect_sentence_ends }
-import ./helpers { cost, diary_on, round_of, shown, taught }
+import ./game { Game }
+import ./helpers { answer, cost, diary_on, round_of, shown, taught }
 
 test "a title's period doesn't spoil an introduction" {
   expect taught("I held Mrs. Tubb's umbrella all evening.") == [(:umbrella, :embrace)]
@@ -32,6 +33,13 @@ test "any other stop after a title ends the sentence" {
 
 test "so does the period after what only looks like a title" {
   expect_sentence_ends("I dream of the {each("first", "1st", "21ST", "revs", "street")}. ")
+}
+
+test "any other short title ends a sentence" {
+  var game = Game()
+  expect answer(edit game, "I held Col. Bray's umbrella.")
+    .contains("Evelyn takes this at face value.")
+  expect game.post.code.meaning_of(:umbrella) is none
 }
 
 test "Miss Pratt isn't missed" {
