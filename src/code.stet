@@ -3,6 +3,7 @@ import ./comparison { is_comparison }
 import ./greetings { sweetheart_key }
 import ./letter { Letter, Sentence }
 import ./meanings { Meaning }
+import ./noun { article_for }
 import ./subjects { Subject }
 import ./word { Word }
 import ./word_lists { word_set }

@@ -62,7 +62,7 @@ fn Code.gloss_word(self, words: [Word], at: Size) -> Text {
       and words.get(at + 1) is some(next)
       and joins_article(next.gap)
       and @translate(next) is some(noun) {
-    return word.written.first_chars(1) + subjects.article_for(noun)[1..]
+    return word.written.first_chars(1) + article_for(noun)[1..]
   }
 
   word.written

@@ -1,5 +1,5 @@
 // How each subject is spelled in one game.
-import ./noun { Noun }
+import ./noun { Noun, is_spelling }
 import ./subjects { Subject }
 
 pub type Lexicon {
@@ -29,8 +29,22 @@ pub spec fn Lexicon.spells(self, subject: Subject, word: [u8]) -> Bool {
   word == @singular(subject) or word == @plural(subject) or word == @singular(subject).bytes + "s"
 }
 
+// The subject that has this spelling in a new game.
+fn original_owner(word: Str) -> Subject? {
+  // Each subject is known by its singular and its plurals, and by no other word.
+  claim every subject: Subject { (result == subject) == subject.is_spelled(word) }
+
+  for subject in Subject.all {
+    // The first letter rules out most subjects quickly.
+    if word.get(0) != subject.name.get(0) { continue }
+    if is_spelling(word, subject.name, subject.plural) { return subject }
+  }
+
+  none
+}
+
 // The subject that has this spelling, or has had it in this game.
-pub fn Lexicon.owner(self, word: Str) -> Subject? { subjects.named(word) else @owners.get(word) }
+pub fn Lexicon.owner(self, word: Str) -> Subject? { original_owner(word) else @owners.get(word) }
 
 // Takes a word in lower case.
 pub fn Lexicon.named(self, word: Str) -> Subject? {
@@ -38,8 +52,7 @@ pub fn Lexicon.named(self, word: Str) -> Subject? {
   claim every subject: Subject { (result == subject) == @spells(subject, word) }
 
   subject = try @owner(word)
-  is_current = word == @plural(subject) or word.strip_prefix(@singular(subject)) is some("" | "s")
-  if is_current { subject } else { none }
+  if is_spelling(word, @singular(subject), @plural(subject)) { subject } else { none }
 }
 
 // Whether no other subject has ever had any of the noun's spellings.

@@ -2,8 +2,11 @@ expect Lexicon().swapped_in.size == Subject.all.size
 
 test "a new game has the original subjects" {
   subject = each(Subject.all)
-  expect Lexicon().named(each(subject.name, subject.plural, "{subject.name}s")) == subject
+  word: Text = each(subject.name, subject.plural, "{subject.name}s")
+  expect original_owner(word) == subject and Lexicon().named(word) == subject
 }
+
+expect original_owner(each("", "s", "then", "hence", "eggshell", "accurate")) is none
 
 test "a subject is known by its new spellings, and no longer by its old ones" {
   var lexicon = Lexicon()

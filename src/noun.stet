@@ -1,7 +1,7 @@
-// A word that the player brings to the table, and its spellings.
+// How a noun is spelled, and which article it takes.
 import ./subjects { Subject }
 
-// Both are in lower case.
+// A word that the player brings to the table. Both forms are in lower case.
 pub data Noun { singular: Text, plural: Text }
 
 fn guess_plural(singular: Str) -> Text {
@@ -31,7 +31,22 @@ pub spec fn Noun.is_spelled(self, word: [u8]) -> Bool {
   word == @singular or word == @plural or word == @singular.bytes + "s"
 }
 
-pub fn Noun.spellings(self) -> [Text; 3] { [@singular, @plural, @singular + "s"] }
+// Every subject has three spellings, so that a careless plural such as "gooses" doesn't slip past.
+pub fn Noun.spellings(self) -> [Text; 3] {
+  claim every word: Text { result.has(word) == is_spelling(word, @singular, @plural) }
+
+  [@singular, @plural, @singular + "s"]
+}
+
+// Looks among those spellings without making them, since it's asked of every word in a letter.
+pub fn is_spelling(word: Str, singular: Str, plural: Str) -> Bool {
+  word == plural or word.strip_prefix(singular) is some("" | "s")
+}
+
+// This goes by the first letter alone, so it gives "an unicorn" and "a hour".
+pub fn article_for(noun: Str) -> Str {
+  if noun.get(0) is some('a' | 'e' | 'i' | 'o' | 'u') { "an" } else { "a" }
+}
 
 test guess_plural {
   "rose"   => "roses"

@@ -2,13 +2,14 @@
 // meaning. <one> is the singular, <a> is that with its article, and <many> is the plural.
 import ./lexicon { Lexicon }
 import ./meanings { Meaning }
+import ./noun { article_for }
 import ./subjects { Subject }
 
 pub fn fill(line: Str, subject: Subject, lexicon: Lexicon) -> Text {
   singular = lexicon.singular(subject)
   line
     .replace("<one>", singular)
-    .replace("<a>", "{subjects.article_for(singular)} {singular}")
+    .replace("<a>", "{article_for(singular)} {singular}")
     .replace("<many>", lexicon.plural(subject))
 }
 

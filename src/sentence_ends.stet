@@ -54,7 +54,7 @@ fn find_pause(gap: Str) -> Size? {
 // the sentence. A greeting is a sentence by itself, so that it colors nothing after it.
 pub fn find_end(earlier: [Word], last: Word, next: Token) -> End? {
   stop = find_stop(last, next)
-  ends_greeting = next.gap.chars.any(is_pause) and is_greeting(earlier, last)
+  ends_greeting = is_greeting(earlier, last) and next.gap.chars.any(is_pause)
   if ends_greeting and find_pause(next.gap[..(stop else next.gap.size)]) is some(at) {
     return :pause(at)
   }

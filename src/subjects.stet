@@ -52,25 +52,6 @@ pub spec fn Subject.is_spelled(self, word: [u8]) -> Bool {
   word == @name or word == english_plural(@name) or word == @name + "s"
 }
 
-// Takes a word in lower case, and knows only the original spellings.
-pub fn named(word: Str) -> Subject? {
-  // Each subject is known by its singular and its plurals, and by no other word.
-  claim every subject: Subject { (result == subject) == subject.is_spelled(word) }
-
-  for subject in Subject.all {
-    if word == subject.plural or word.strip_prefix(subject.name) is some("" | "s") {
-      return subject
-    }
-  }
-
-  none
-}
-
-// This is right for the original subjects and their meanings, though not for all of English.
-pub fn article_for(noun: Str) -> Str {
-  if noun.get(0) is some('a' | 'e' | 'i' | 'o' | 'u') { "an" } else { "a" }
-}
-
 pub fn Topic.subjects(self) -> List<Subject> {
   Subject.all.filter(subject => subject.topic == self)
 }
@@ -101,10 +82,3 @@ pub fn Subject.relatives(self) -> List<Subject> {
 
 expect Subject.umbrella.relatives() == [:puddle, :cloud, :barometer, :galosh]
 expect Subject.galosh.relatives() == [:umbrella, :scarf, :button, :mitten]
-
-test "a subject is known by its singular and its plurals" {
-  subject = each(Subject.all)
-  expect named(each(subject.name, subject.plural, "{subject.name}s")) == subject
-}
-
-expect named(each("", "s", "then", "hence", "eggshell", "accurate")) is none
