@@ -21,7 +21,7 @@ pub type Code {
 
 const second_person = word_set("you your yours yourself thee thou thy {sweetheart_key}")
 
-pub fn is_second_person(key: Str) -> Bool { second_person.has(key) }
+pub fn looks_for(key: Str) -> Bool { second_person.has(key) }
 
 pub fn Code.new() -> Code { Code {} }
 

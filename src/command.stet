@@ -10,7 +10,7 @@ pub type Request =
   | unknown_command
   | nothing
 
-pub fn is_name(word: Str) -> Bool { word == "swap" or Command.from_name(word) is not none }
+pub fn looks_for(key: Str) -> Bool { key == "swap" or Command.from_name(key) is not none }
 
 pub fn classify(line: Str) -> Request {
   typed = line.trim().lower_ascii()

@@ -37,3 +37,5 @@ fn index_cues() -> Map<Text, Meaning> {
 pub fn hinted_by(word: Str) -> Meaning? { meanings_by_cue.get(word) }
 
 pub fn is_endearment(word: Str) -> Bool { hinted_by(word) == :darling }
+
+pub fn looks_for(key: Str) -> Bool { hinted_by(key) is not none }

@@ -30,17 +30,18 @@ fn is_word(text: Str, max_letters: Int) -> Bool {
   min_letters <= text.size <= max_letters and text.bytes.all(byte => byte is 'a'..='z')
 }
 
-// Whether the word already means something to the game, or would be taken for half of another.
-fn is_reserved(word: Str) -> Bool {
-  command.is_name(word)
-    or meanings.hinted_by(word) is not none
-    or verbs.looks_for(word)
-    or company.looks_for(word)
-    or code.is_second_person(word)
-    or greetings.looks_for(word)
-    or titles.is_title(word)
-    or comparison.looks_for(word)
-    or half_words.has(word)
+// Whether the word already means something to the game, or would be taken for half of another. Each
+// module whose rules read words has a `looks_for`, which has to know every one of them.
+fn is_reserved(key: Str) -> Bool {
+  code.looks_for(key)
+    or command.looks_for(key)
+    or company.looks_for(key)
+    or comparison.looks_for(key)
+    or greetings.looks_for(key)
+    or meanings.looks_for(key)
+    or titles.looks_for(key)
+    or verbs.looks_for(key)
+    or half_words.has(key)
 }
 
 // Takes OLD, NEW and any PLURAL, in lower case.

@@ -12,6 +12,8 @@ const miss = "Miss"
 pub fn is_short(key: Str) -> Bool { short_titles.has(key) }
 pub fn is_title(key: Str) -> Bool { is_short(key) or key.equals_no_case_ascii(miss) }
 
+pub fn looks_for(key: Str) -> Bool { is_title(key) }
+
 // Whether a period after this word only shortens a title. The "st" of "21st" isn't a saint.
 pub fn takes_period(gap_before: Str, key: Str) -> Bool {
   is_ordinal = key == "st" and gap_before.bytes.last() is some('0'..='9')
