@@ -14,7 +14,7 @@ pub fn sentence_sizes(typed: Str) -> List<Int> {
   parse(typed).sentences.map(each => each.words.size)
 }
 
-// Plays a letter in a new game, as its first or `after` one other. So do the next three.
+// Plays a letter in a new game, as its first or `after` one other. The next five go through it.
 pub fn round_of(typed: Str, after: Str? = none) -> Round {
   var game = Game()
   if after is some(earlier) { _ = game.play(earlier) }
