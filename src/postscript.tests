@@ -159,7 +159,7 @@ test "a word that I've swapped in since is struck once it's banned, and so is Ev
     .contains(`P.S. I ████ it by heart: "You are like a turnip among █████."`)
 }
 
-// The rest is a plain model of the postscripts in NOTES.md. It knows what each sentence hints at
+// The rest is a plain model of the rules for postscripts. It knows what each sentence hints at
 // from how it was drawn, and reads no letter.
 data Line { number: Int, subject: Subject, hint: Meaning?, has_blot: Bool = false }
 

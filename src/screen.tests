@@ -163,7 +163,7 @@ test "a wish can still be granted after the warning" {
   expect game.courtship.granted == 1
 }
 
-// The rest is a plain model of the counts in NOTES.md, which uses none of the game's own counting.
+// The rest is a plain model of the counts in README.md, which uses none of the game's own counting.
 fn count_permitted(game: Game, meaning: Meaning?) -> Int {
   Subject.all.count(subject => {
     game.post.aunt.suspicion_of(subject) < 15 and game.post.code.meaning_of(subject) == meaning
