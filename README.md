@@ -72,7 +72,7 @@ Hints and comparisons are found by fixed words and simple grammar, so other phra
 ### Titles and times
 - The period after *Mr, Mrs, Dr, St* or *Rev* doesn't end a sentence, but the one after any other short title does. So "I held Col. Bray's umbrella." introduces nothing.
 - After "a.m." or "p.m.", a capital is what begins a new sentence. So "Meet me at 9 p.m. Monday with the umbrella" is read as two, and "We met at 9 p.m. the umbrella is wet" as one. You can still address Evelyn there, if you set the name off: "at 9 p.m., Evelyn, with the umbrella".
-- A pet name can't address Evelyn there. "Meet me at 9 p.m., Dear turnip, with the umbrella." is cut at the capital, and introduces nothing, so write "dear" in lower case.
+- A pet name can't address Evelyn there. "Meet me at 9 p.m., Dear turnip, with the umbrella." is cut at the capital, which leaves umbrella with no meaning, so write "dear" in lower case.
 - A date after a time stands alone, unless a word in lower case follows it. So "Meet my turnip at 9 p.m., 14/2/1896." is printed whole, but is quoted only as far as "p.m.,".
 - Without its periods, "6 am" isn't a time, and its "am" can make a comparison. So "At 6 am the hens woke me, and I thought of you." makes hen mean DARLING.
 
