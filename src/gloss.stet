@@ -36,9 +36,10 @@ spec fn Code.word_as_taken(self, words: [Word], at: Int) -> [u8] {
 }
 
 spec fn Code.sentence_as_taken(self, sentence: Sentence) -> [u8] {
-  range_list(0, sentence.words.size)
-      .flat_map(at => { sentence.gap_before(at) + @word_as_taken(sentence.words, at) })
-    + sentence.closing
+  words = range_list(0, sentence.words.size)
+    .flat_map(at => { sentence.gap_before(at) + @word_as_taken(sentence.words, at) })
+
+  words + sentence.closing
 }
 
 // The sentences that have stand-ins, in order, and no others.
